@@ -1,0 +1,85 @@
+// What a caller hands in: a table whose cells each have a trust, and the dependencies to obey.
+
+// A weight is what it costs to change a cell. A locked cell is never changed.
+pub type Trust = weight(u32) | locked
+
+// A value of none is unknown. It neither agrees nor disagrees with any other cell.
+pub data Cell { value: Text?, trust: Trust = :weight(1) }
+
+// Each row has one cell for each column. Rows and columns are counted from 0.
+pub data Table { columns: List<Text>, rows: List<List<Cell>> }
+
+// Rows that agree in all of the `from` columns have to agree in the `to` column.
+pub data Dependency { from: List<Text>, to: Text }
+
+Dependency is Shown {
+  fn text(self) -> Text { "{@from.join(", ")} -> {@to}" }
+}
+
+pub type InvalidInput =
+  | duplicate_column(Text)
+  | no_such_column(Text)
+  | wrong_width(row: Size, cells: Size, columns: Size)
+
+InvalidInput is Shown {
+  fn text(self) -> Text {
+    match self {
+      :duplicate_column(name) => "two columns are named \"{name}\""
+      :no_such_column(name) => "no column is named \"{name}\""
+      :wrong_width(row, cells, columns) =>
+        "row {row} has {cells.with_noun("cell", "cells")}, and should have {columns}"
+    }
+  }
+}
+
+// Makes a table whose cells all have a weight of 1. A cell that equals `unknown`, such as "" or
+// "NULL", becomes unknown.
+pub fn Table.from_text(columns: [Text], rows: [List<Text>], unknown: Str? = none) -> Table {
+  Table {
+    columns: copy columns,
+    rows: rows.map(row => row.map(text => {
+      Cell { value: if unknown is some(mark) and text == mark { none } else { some(text) } }
+    })),
+  }
+}
+
+// Gives every cell of a column the same trust.
+pub fn Table.trust_column(edit self, name: Str, trust: Trust) fails InvalidInput {
+  @check_shape()
+  column = @column_named(name)
+  for edit row in @rows { row[column].trust = trust }
+}
+
+// Gives every cell of a row the same trust. The row has to exist.
+pub fn Table.trust_row(edit self, row: Size, trust: Trust) {
+  require row < @rows.size
+
+  for edit cell in @rows[row] { cell.trust = trust }
+}
+
+fn Table.column_named(self, name: Str) -> Size fails InvalidInput {
+  @columns.find_where(column => column == name) else fail :no_such_column(name)
+}
+
+fn Table.check_shape(self) fails InvalidInput {
+  var seen = Set<Text>()
+  for name in @columns {
+    if not seen.add(name) { fail :duplicate_column(name) }
+  }
+
+  for row, cells in @rows {
+    if cells.size != @columns.size { fail :wrong_width(row, cells.size, @columns.size) }
+  }
+}
+
+// A dependency whose columns are given by position.
+pub data Rule { from: List<Size>, to: Size }
+
+// Checks the input, and returns one rule for each dependency, in the same order.
+pub fn rules_for(input: Table, dependencies: [Dependency]) -> List<Rule> fails InvalidInput {
+  input.check_shape()
+  dependencies.map(dependency => Rule {
+    from: dependency.from.map(name => input.column_named(name)),
+    to: input.column_named(dependency.to),
+  })
+}
