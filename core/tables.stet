@@ -16,6 +16,14 @@ Dependency is Shown {
   fn text(self) -> Text { "{@from.join(", ")} -> {@to}" }
 }
 
+// Names the rows that have this key, as in: town "Ayr" with street "High St".
+pub fn Dependency.describe(self, key: [Text]) -> Text {
+  require key.size == @from.size
+
+  if key.is_empty() { return "the table" }
+  List.filled_by(key.size, at => "{@from[at]} \"{key[at]}\"").join(" with ")
+}
+
 pub type InvalidInput =
   | duplicate_column(Text)
   | no_such_column(Text)
@@ -73,7 +81,19 @@ fn Table.check_shape(self) fails InvalidInput {
 }
 
 // A dependency whose columns are given by position.
-pub data Rule { from: List<Size>, to: Size }
+pub data Rule { from: List<Size>, to: Size, declared: Dependency }
+
+// Whether none of the cells that this rule looks at can be changed.
+pub fn Rule.is_locked_in(self, cells: [Cell]) -> Bool {
+  cells[@to].trust is :locked and @from.all(column => cells[column].trust is :locked)
+}
+
+// Returns the row's values in the `from` columns, or none if any of them is unknown.
+pub fn Rule.key_in(self, cells: [Cell]) -> List<Text>? {
+  var key = List<Text>()
+  for column in @from { key.push(try cells[column].value) }
+  key
+}
 
 // Checks the input, and returns one rule for each dependency, in the same order.
 pub fn rules_for(input: Table, dependencies: [Dependency]) -> List<Rule> fails InvalidInput {
@@ -81,5 +101,6 @@ pub fn rules_for(input: Table, dependencies: [Dependency]) -> List<Rule> fails I
   dependencies.map(dependency => Rule {
     from: dependency.from.map(name => input.column_named(name)),
     to: input.column_named(dependency.to),
+    declared: dependency,
   })
 }

@@ -17,7 +17,7 @@ test "trust can be set by column and by row" {
 
 test "names become positions" {
   rules = rules_for(towns(), [Dependency { from: ["town"], to: "zip" }])
-  expect rules == [Rule { from: [1], to: 0 }]
+  expect rules[0].from == [1] and rules[0].to == 0
 }
 
 test "a dependency has to name real columns" {

@@ -1,0 +1,30 @@
+// A short way to write tables in tests.
+
+import ./tables { Cell, Dependency, Table }
+
+// Reads a header and rows whose cells are separated by spaces. "?" is unknown, "Ayr!" is locked and
+// "Ayr*5" has a weight of 5.
+pub fn sample(header: Str, rows: [Text]) -> Table {
+  Table {
+    columns: header.words().map(word => "{word}"),
+    rows: rows.map(row => row.words().map(word => sample_cell(word))),
+  }
+}
+
+fn sample_cell(word: Str) -> Cell {
+  (text, weight) = word.trim_suffix("!").cut('*')
+  value: Text? = if text == "?" { none } else { some("{text}") }
+  if word.ends_with("!") { return Cell { value, trust: :locked } }
+  Cell { value, trust: :weight(u32((weight else "1").to_int() else panic("a weight is a number"))) }
+}
+
+// Reads dependencies such as "town street > zip, zip > town".
+pub fn declare(text: Str) -> List<Dependency> {
+  text.split(',').map(part => {
+    (from, to) = part.cut('>')
+    Dependency {
+      from: from.words().map(word => "{word}"),
+      to: (to else panic("a dependency has a >")).trim(),
+    }
+  })
+}
