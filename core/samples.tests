@@ -1,5 +1,6 @@
 // A short way to write tables in tests.
 
+import ./grid { Grid }
 import ./tables { Cell, Dependency, Table }
 
 // Reads a header and rows whose cells are separated by spaces. "?" is unknown, "Ayr!" is locked and
@@ -27,4 +28,9 @@ pub fn declare(text: Str) -> List<Dependency> {
       to: (to else panic("a dependency has a >")).trim(),
     }
   })
+}
+
+pub fn sample_grid(header: Str, rows: [Text], dependencies: Str) -> Grid {
+  input = sample(header, rows)
+  Grid.new(input, tables.rules_for(input, declare(dependencies)))
 }

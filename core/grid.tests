@@ -1,0 +1,28 @@
+import ./samples { sample_grid }
+
+test "a value is numbered by its first row" {
+  grid = sample_grid("a b", ["x y", "y ?", "x y"], "a > b")
+  expect grid.row(0) == [some(0), some(0)]
+  expect grid.row(1) == [some(1), none]
+  expect grid.row(2) == grid.row(0)
+}
+
+test "a group has the rows with its key that know the value" {
+  grid = sample_grid("zip town", ["1 Ayr", "2 Ely", "1! Rye!", "1 ?", "? Ayr"], "zip > town")
+  expect grid.groups
+    == [Group { rule: 0, members: [0, 2], locked_members: [2] }, Group { rule: 0, members: [1] }]
+  expect grid.group_of(2, 0) == 0 and grid.group_of(3, 0) is none
+  expect grid.group_with_key(0, [1]) == 1
+}
+
+test "losing costs the cheapest cell that isn't locked" {
+  grid = sample_grid("zip town", ["1*2 Ayr*7", "1! Ayr*7", "1*9 Ayr!", "1! Ayr!"], "zip > town")
+  expect grid.groups[0].members.map(row => grid.cost_of_losing(grid.groups[0], row))
+    == [some(2), some(7), some(9), none]
+}
+
+test "a violation is connected to rows through any chain of groups" {
+  rows: List<Text> = ["1 Ayr N", "1 Rye S", "2 Rye S", "2 Rye S", "3 Ely S", "3 Ely S"]
+  grid = sample_grid("zip town county", rows, "zip > town, town > county")
+  expect grid.connected_rows() == [true, true, true, true, false, false]
+}
