@@ -1,0 +1,57 @@
+// Chooses a first value for each group, by a vote among its members.
+
+import ./grid { Grid, Group, Value }
+
+// What a group has settled on. A member may keep both its key and its value only if that value is
+// this one, so rows that follow the verdicts can't disagree with each other.
+pub data Verdict {
+  // If this is none, the group supports no value, and every member has to give way.
+  value: Value?,
+  // A final verdict can't be appealed.
+  is_final: Bool,
+  // The values that shared first place in the vote, if there were several.
+  tied: Set<Value> = Set(),
+}
+
+// The votes for one value. The fields are compared in order, so the later ones only break ties.
+type Tally { cost_of_losing: Int = 0, locked_cells: Size = 0, weight: Int = 0, rows: Size = 0 }
+
+Tally is Ordered
+
+// Returns a verdict for each of the grid's groups.
+pub fn verdicts_for(grid: Grid) -> List<Verdict> {
+  is_connected = grid.connected_rows()
+  grid.groups.map(group => {
+    if not group.locked_members.is_empty() {
+      return Verdict { value: grid.common_value(group, group.locked_members), is_final: true }
+    }
+
+    if grid.common_value(group, group.members) is some(value) {
+      // Rows that aren't connected to a violation stay as they are, because their groups are final.
+      return Verdict { value, is_final: not is_connected[group.members[0]] }
+    }
+
+    count_votes(grid, group)
+  })
+}
+
+fn count_votes(grid: Grid, group: Group) -> Verdict {
+  var tallies = Map<Value, Tally>()
+  for member in group.members {
+    edit tally = tallies.get_or_insert(grid.value_in(group, member), Tally {})
+    tally.cost_of_losing += grid.cost_of_losing(group, member) else panic("no member is locked")
+    tally.rows += 1
+    match grid.weight(member, grid.rules[group.rule].to) {
+      some(weight) => tally.weight += weight
+      none => tally.locked_cells += 1
+    }
+  }
+
+  most = tallies.values().max() else panic("a group has a member")
+  winners = tallies.filter_map((value, tally) => if tally == most { some(value) } else { none })
+  Verdict {
+    value: winners[0],
+    is_final: false,
+    tied: if winners.size > 1 { Set.of(winners) } else { Set() },
+  }
+}
