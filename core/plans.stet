@@ -1,0 +1,195 @@
+// Finds the cheapest set of cells that one row has to give up to follow the groups' verdicts.
+//
+// A cell that is given up takes the value that a verdict dictates, if one does. That can put the
+// row in another group, whose verdict it then has to follow too. So a plan pays for its knock-on
+// changes, and leaving a group is often cheaper than agreeing with it.
+
+import ./grid { Grid, Value, key_of }
+import ./tables { Rule }
+import ./vote { Verdict }
+
+// Lower is better. The fields are compared in order, so the later ones only break ties.
+pub data Score { cost: Int = 0, unknowns: Int = 0, changes: Int = 0 }
+
+pub Score is Ordered
+
+// Says that the row might pay less if this group had settled on `wanted`.
+pub data Objection { group: Size, wanted: Value? }
+
+// The default is the plan of a row that already follows every verdict.
+pub data Plan {
+  // The columns of the cells to give up, in order.
+  freed: List<Size> = [],
+  score: Score = Score {},
+  // The freed columns that an equally good plan would have kept.
+  tied: List<Size> = [],
+  // The groups whose verdicts the search read, although the row isn't a member.
+  visited: List<Size> = [],
+  objections: List<Objection> = [],
+}
+
+// After `max_tries` sets of cells, the search stops looking for the best plan and takes a good one.
+pub fn plan_row(grid: Grid, verdicts: [Verdict], row: Size, max_tries: Size) -> Plan {
+  if follows_verdicts(grid, verdicts, row) { return Plan {} }
+
+  var search = Search { grid, verdicts, row }
+  search.run(max_tries)
+  take search.plan
+}
+
+fn follows_verdicts(grid: Grid, verdicts: [Verdict], row: Size) -> Bool {
+  for index, rule in grid.rules {
+    group = grid.group_of(row, index) else continue
+    if verdicts[group].value != grid.row(row)[rule.to] { return false }
+  }
+
+  true
+}
+
+type Search { grid: read Grid, verdicts: [Verdict], row: Size, plan: Plan = Plan {} }
+
+// A set of cells to give up.
+type Attempt { cost: Int = 0, freed: List<Size> = [] }
+
+Attempt is Ordered
+
+// A cell that could be given up to end a clash.
+type Culprit { column: Size, weight: Int }
+
+type Outcome = fits(Score) | clashes(List<Culprit>)
+
+fn Attempt.freeing(self, culprit: Culprit) -> Attempt {
+  Attempt { cost: @cost + culprit.weight, freed: (@freed + [culprit.column]).sorted() }
+}
+
+// Tries sets of cells, cheapest first. Each clash leads to one larger set for each of its culprits.
+fn Search.run(edit self, max_tries: Size) {
+  var queue = Heap.of([Attempt {}], (a, b) => a < b), seen = Set<List<Size>>()
+  var best: Score? = none, last = Attempt {}
+  for _ in 0..max_tries {
+    last = queue.pop((a, b) => a < b) else break
+    if best is some(score) and last.cost > score.cost { break }
+    match @follow(last) {
+      :fits(score) => {
+        if best is some(other) and other <= score {
+          if other == score { @note_tie(last) }
+        } else {
+          best = score
+          @adopt(last, score)
+        }
+      }
+      :clashes(culprits) => for culprit in culprits {
+        next = last.freeing(culprit)
+        if seen.add(next.freed) { queue.push(next, (a, b) => a < b) }
+      }
+    }
+  }
+
+  if best is none { @finish_greedily(last) }
+}
+
+fn Search.finish_greedily(edit self, take start: Attempt) {
+  var attempt = start
+  loop {
+    match @follow(attempt) {
+      :fits(score) => return @adopt(attempt, score)
+      :clashes(culprits) => {
+        cheapest = culprits.min_by(culprit => culprit.weight) else panic("a clash has a culprit")
+        attempt = attempt.freeing(cheapest)
+      }
+    }
+  }
+}
+
+fn Search.adopt(edit self, attempt: Attempt, score: Score) {
+  @plan.freed = attempt.freed
+  @plan.score = score
+  @plan.tied.clear()
+}
+
+fn Search.note_tie(edit self, rival: Attempt) {
+  for column in @plan.freed {
+    if not rival.freed.has(column) { @plan.tied.push_unique(column) }
+  }
+}
+
+// The row as an attempt would leave it.
+type Draft {
+  values: List<Value?>,
+  // For each freed cell that has a new value, the kept cells that the value was derived from.
+  origins: Map<Size, List<Size>> = Map(),
+}
+
+// Fills the freed cells from the verdicts, until none is left to fill or a verdict is contradicted.
+fn Search.follow(edit self, attempt: Attempt) -> Outcome {
+  var draft = Draft { values: copy @grid.row(@row) }
+  for column in attempt.freed { draft.values[column] = none }
+
+  var has_news = true
+  while has_news {
+    has_news = false
+    for index, rule in @grid.rules {
+      group = @group_for(index, attempt, draft) else continue
+      if draft.values[rule.to] is some(value) {
+        if @verdicts[group].value == value { continue }
+        @plan.objections.push_unique(Objection { group, wanted: value })
+
+        // If locked cells alone are to blame, nothing in this row can help.
+        culprits = @culprits(rule, draft)
+        if not culprits.is_empty() { return :clashes(culprits) }
+      } else if attempt.freed.has(rule.to) and @dictated_by(group) is some(value) {
+        draft.values[rule.to] = value
+        draft.origins[rule.to] = draft.kept_cells_behind(rule.from)
+        has_news = true
+      }
+    }
+  }
+
+  unknowns = attempt.freed.count(column => draft.values[column] is none)
+  :fits(Score { cost: attempt.cost, unknowns, changes: attempt.freed.size })
+}
+
+// Returns the group that has the draft's key for a rule.
+fn Search.group_for(edit self, index: Size, attempt: Attempt, draft: Draft) -> Size? {
+  rule = @grid.rules[index]
+  if not rule.from.any(column => attempt.freed.has(column)) { return @grid.group_of(@row, index) }
+
+  group = try @grid.group_with_key(index, try key_of(rule, draft.values))
+  if group != @grid.group_of(@row, index) { @plan.visited.push_unique(group) }
+  group
+}
+
+// Returns the value that a group puts in a freed cell, and notes what the row would prefer.
+fn Search.dictated_by(edit self, group: Size) -> Value? {
+  value = try @verdicts[group].value
+  before = @grid.row(@row)[@grid.rules[@grid.groups[group].rule].to]
+
+  // A row that is alone in its group is no evidence for its own value.
+  if before == value and @grid.groups[group].members == [@row] { return none }
+
+  // If the group puts back the very value that was given up, the row would rather it said nothing.
+  @plan.objections.push_unique(Objection {
+    group,
+    wanted: if before == value { none } else { before },
+  })
+
+  value
+}
+
+// The `to` cell comes first, so that the greedy finish would rather correct a row than move it.
+fn Search.culprits(self, rule: Rule, draft: Draft) -> List<Culprit> {
+  draft.kept_cells_behind([rule.to] + rule.from)
+    .filter_map(column => Culprit { column, weight: try @grid.weight(@row, column) })
+}
+
+fn Draft.kept_cells_behind(self, columns: [Size]) -> List<Size> {
+  var kept = List<Size>()
+  for column in columns {
+    match @origins.get(column) {
+      some(origins) => for origin in origins { kept.push_unique(origin) }
+      none => kept.push_unique(column)
+    }
+  }
+
+  kept
+}
