@@ -83,6 +83,8 @@ fn Table.check_shape(self) fails InvalidInput {
 // A dependency whose columns are given by position.
 pub data Rule { from: List<Size>, to: Size, declared: Dependency }
 
+pub fn Rule.reads(self, column: Size) -> Bool { column == @to or @from.has(column) }
+
 // Whether none of the cells that this rule looks at can be changed.
 pub fn Rule.is_locked_in(self, cells: [Cell]) -> Bool {
   cells[@to].trust is :locked and @from.all(column => cells[column].trust is :locked)
