@@ -3,6 +3,8 @@
 
 pub module
 
+import ./core/changes
+import ./core/solver
 import ./core/tables
 import ./core/violations
 
@@ -13,6 +15,41 @@ pub type Dependency = tables.Dependency
 pub type InvalidInput = tables.InvalidInput
 pub type Violation = violations.Violation
 pub type Side = violations.Side
+pub type Effort = solver.Effort
+pub type Repair = solver.Repair
+pub type Change = changes.Change
+pub type ChangeKind = changes.ChangeKind
+pub type Evidence = changes.Evidence
+
+// Locked cells contradict each other, so no repair exists. Each conflict lists only locked rows.
+pub data LockedConflicts { conflicts: List<Violation> }
+
+LockedConflicts is Shown {
+  fn text(self) -> Text {
+    "locked cells conflict: {@conflicts.map(conflict => "{conflict}").join("; ")}"
+  }
+}
+
+// Returns a copy of the table that obeys every dependency, and the changes that were made to it.
+pub fn repair(input: Table, dependencies: [Dependency], effort: Effort = Effort {}) -> Repair
+    fails InvalidInput | LockedConflicts {
+  rules = tables.rules_for(input, dependencies)
+  conflicts = violations.find(input, rules, :locked_rows)
+  if not conflicts.is_empty() { fail LockedConflicts { conflicts } }
+  solver.solve(input, rules, effort)
+}
+
+// Like `repair`, but returns the conflicts among locked cells and repairs everything else. They are
+// the only violations left. Any other row of such a group would contradict one side, so it gets an
+// unknown cell or leaves the group.
+pub fn repair_around_conflicts(
+  input: Table,
+  dependencies: [Dependency],
+  effort: Effort = Effort {},
+) -> (Repair, List<Violation>) fails InvalidInput {
+  rules = tables.rules_for(input, dependencies)
+  (solver.solve(input, rules, effort), violations.find(input, rules, :locked_rows))
+}
 
 // Lists the groups of rows that break a dependency, in the order of the dependencies.
 pub fn find_violations(input: Table, dependencies: [Dependency]) -> List<Violation>

@@ -1,0 +1,79 @@
+// Runs the stages of a repair, and turns their numbers back into text.
+
+import ./board { Board, Grounds, Place }
+import ./changes { Change, Evidence }
+import ./grid { Grid, Value }
+import ./plans
+import ./tables { Rule, Table }
+import ./vote { Verdict }
+
+pub data Repair {
+  // The input with the changes made. Every cell keeps its trust.
+  repaired: Table,
+  // These are in order of row, and then column.
+  changes: List<Change>,
+}
+
+// The total weight of the cells that changed.
+pub fn Repair.cost(self) -> Int { @changes.sum(change => change.cost) }
+
+// How hard to look for a cheap repair. The dependencies hold in the result whatever this says.
+pub data Effort {
+  // How many sets of cells to compare for one row, before settling for a greedy choice.
+  tries_per_row: Size = 200,
+}
+
+pub fn solve(input: Table, rules: [Rule], effort: Effort) -> Repair {
+  grid = Grid.new(input, rules)
+  verdicts = vote.verdicts_for(grid)
+  row_plans =
+    List.filled_by(grid.height, row => plans.plan_row(grid, verdicts, row, effort.tries_per_row))
+
+  var freed = List<Place>()
+  for row, plan in row_plans {
+    for column in plan.freed { freed.push(Place { row, column }) }
+  }
+
+  board = Board.new(grid, freed)
+  var repair = Repair { repaired: input, changes: [] }
+  for place in freed {
+    if board.get(place) == board.old_value(place) { continue }
+
+    grounds = board.grounds_for(place)
+    after = board.get(place).map(value => text_of(input, place.column, value))
+    repair.repaired.rows[place.row][place.column].value = after
+    repair.changes.push(Change {
+      row: place.row,
+      column: input.columns[place.column],
+      before: text_of(input, place.column, board.old_value(place)),
+      after,
+      cost: board.cost(place),
+      evidence: evidence_from(input, rules[grounds.rule], grounds),
+      is_tie: row_plans[place.row].tied.has(place.column)
+        or lost_tied_vote(grid, verdicts, place.row, grounds),
+    })
+  }
+
+  repair
+}
+
+fn text_of(input: Table, column: Size, value: Value) -> Text {
+  input.rows[value][column].value else panic("a value is numbered by a row that has it")
+}
+
+fn evidence_from(input: Table, rule: Rule, grounds: Grounds) -> Evidence {
+  Evidence {
+    dependency: rule.declared,
+    key: List.filled_by(rule.from.size, at => text_of(input, rule.from[at], grounds.key[at])),
+    value: text_of(input, rule.to, grounds.backing.value),
+    witness: grounds.backing.witness,
+    support: grounds.backing.support,
+  }
+}
+
+// Whether the row's own value got as many votes in its group as the one that overruled it.
+fn lost_tied_vote(grid: Grid, verdicts: [Verdict], row: Size, grounds: Grounds) -> Bool {
+  group = grid.group_of(row, grounds.rule) else return false
+  tied = verdicts[group].tied
+  tied.has(grounds.backing.value) and tied.has(grid.value_in(grid.groups[group], row))
+}

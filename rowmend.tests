@@ -1,0 +1,100 @@
+import ./core/samples { declare, sample }
+
+const chain = "zip > town, town > county"
+
+fn lines(found: Repair) -> List<Text> { found.changes.map(change => "{change}") }
+
+fn repair_towns(rows: [Text]) -> Repair { repair(sample("zip town county", rows), declare(chain)) }
+
+test "a postal code with three towns keeps the best supported one" {
+  found = repair_towns(["1 Rye N", "1 Ayr N", "1 Ely N", "1 Ayr N"])
+  expect found.repaired == sample("zip town county", List<Text>.filled(4, "1 Ayr N"))
+  expect found.cost() == 2
+  expect found.changes[0] == Change {
+    row: 0,
+    column: "town",
+    before: "Rye",
+    after: "Ayr",
+    cost: 1,
+    evidence: Evidence {
+      dependency: Dependency { from: ["zip"], to: "town" },
+      key: ["1"],
+      value: "Ayr",
+      witness: 1,
+      support: 2,
+    },
+    is_tie: false,
+  }
+}
+
+test "a correction that upsets another dependency is followed through" {
+  expect lines(repair_towns(["1! Ayr N", "1! Ayr N", "1! Rye S"])) == [
+    `row 2, town: "Rye" -> "Ayr", since zip "1" has town "Ayr" in row 0 and 1 other`,
+    `row 2, county: "S" -> "N", since town "Ayr" has county "N" in row 0 and 1 other`,
+  ]
+}
+
+test "a row is moved out of its group when that is cheaper" {
+  expect lines(repair_towns(["1 Ayr N", "1 Ayr N", "1 Rye S"])) == [
+    `row 2, zip: "1" -> unknown, since zip "1" has town "Ayr" in row 0 and 1 other, unlike this row`,
+  ]
+}
+
+test "a row is moved into another group if a dependency says which" {
+  input = sample("code name", ["A bolt", "A bolt", "B nut", "B nut", "A nut*2"])
+  expect lines(repair(input, declare("code > name, name > code")))
+    == [`row 4, code: "A" -> "B", since name "nut" has code "B" in row 2 and 1 other`]
+}
+
+test "a cell is left unknown if no value fits between locked cells" {
+  expect lines(repair_towns(["1! Ayr! N!", "1! Rye S!"])) == [
+    `row 1, town: "Rye" -> unknown, since zip "1" has town "Ayr" in row 0, but no supported value fits this row`,
+  ]
+}
+
+test "a tie is flagged" {
+  expect lines(repair_towns(["1 Ayr N", "1 Rye N"]))
+    == [`row 1, town: "Rye" -> "Ayr", since zip "1" has town "Ayr" in row 0 (a tie)`]
+}
+
+test "one locked row outweighs any number of others" {
+  found = repair_towns(["1*9 Ayr*9 N", "1*9 Ayr*9 N", "1! Rye! N"])
+  expect found.changes.map(change => change.after) == [some("Rye"), some("Rye")]
+}
+
+test "locked values can differ if a row can leave the group" {
+  expect repair_towns(["1! Ayr! N", "1 Rye! N"]).changes.map(change => change.kind())
+    == [:moved_out]
+}
+
+test "conflicts among locked cells are reported" {
+  input = sample("zip town county", ["1! Ayr! N", "1! Rye! N", "1! Ayr N", "2 Ely E", "2 Ely W"])
+  (found, conflicts) = repair_around_conflicts(input, declare(chain))
+  expect "{LockedConflicts { conflicts }}"
+    == `locked cells conflict: zip "1" has town "Ayr" in row 0 but "Rye" in row 1`
+  expect found.changes.map(change => (change.row, change.kind()))
+    == [(2, :withheld), (4, :corrected)]
+  expect find_violations(found.repaired, declare(chain)) == conflicts
+  expect repair(input, declare(chain)) fails LockedConflicts { conflicts }
+}
+
+test "cells that were unknown stay unknown" {
+  expect repair_towns(["1 Ayr N", "1 ? N", "? Ayr ?"]).changes == []
+}
+
+test "empty tables and empty rules need no repair" {
+  expect repair_towns([]).changes == []
+  expect repair(sample("", ["", ""]), []).changes == []
+  expect repair(sample("a", ["x", "y"]), declare("a > a")).changes == []
+}
+
+test "the largest weights add up without overflow" {
+  heavy = "*{u32.max_value()}"
+  rows = ["Ayr", "Ayr", "Ayr", "Rye", "Rye"].map(town => "1{heavy} {town}{heavy} N")
+  expect repair_towns(rows).cost() == 2 * Int(u32.max_value())
+}
+
+test "a bad table or dependency is refused" {
+  expect repair(sample("zip town", ["1"]), []) fails InvalidInput.wrong_width(0, 1, 2)
+  expect repair(sample("zip town", []), declare(chain)) fails InvalidInput.no_such_column("county")
+}
