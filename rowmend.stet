@@ -3,6 +3,7 @@
 
 pub module
 
+import ./core/appeals
 import ./core/changes
 import ./core/solver
 import ./core/tables
@@ -15,7 +16,7 @@ pub type Dependency = tables.Dependency
 pub type InvalidInput = tables.InvalidInput
 pub type Violation = violations.Violation
 pub type Side = violations.Side
-pub type Effort = solver.Effort
+pub type Effort = appeals.Effort
 pub type Repair = solver.Repair
 pub type Change = changes.Change
 pub type ChangeKind = changes.ChangeKind

@@ -13,6 +13,14 @@ pub data Score { cost: Int = 0, unknowns: Int = 0, changes: Int = 0 }
 
 pub Score is Ordered
 
+pub fn Score.plus(self, other: Score) -> Score {
+  Score {
+    cost: @cost + other.cost,
+    unknowns: @unknowns + other.unknowns,
+    changes: @changes + other.changes,
+  }
+}
+
 // Says that the row might pay less if this group had settled on `wanted`.
 pub data Objection { group: Size, wanted: Value? }
 

@@ -1,9 +1,9 @@
 // Runs the stages of a repair, and turns their numbers back into text.
 
+import ./appeals { Effort }
 import ./board { Board, Grounds, Place }
 import ./changes { Change, Evidence }
 import ./grid { Grid, Value }
-import ./plans
 import ./tables { Rule, Table }
 import ./vote { Verdict }
 
@@ -17,20 +17,12 @@ pub data Repair {
 // The total weight of the cells that changed.
 pub fn Repair.cost(self) -> Int { @changes.sum(change => change.cost) }
 
-// How hard to look for a cheap repair. The dependencies hold in the result whatever this says.
-pub data Effort {
-  // How many sets of cells to compare for one row, before settling for a greedy choice.
-  tries_per_row: Size = 200,
-}
-
 pub fn solve(input: Table, rules: [Rule], effort: Effort) -> Repair {
   grid = Grid.new(input, rules)
-  verdicts = vote.verdicts_for(grid)
-  row_plans =
-    List.filled_by(grid.height, row => plans.plan_row(grid, verdicts, row, effort.tries_per_row))
+  settlement = appeals.settle(grid, effort)
 
   var freed = List<Place>()
-  for row, plan in row_plans {
+  for row, plan in settlement.plans {
     for column in plan.freed { freed.push(Place { row, column }) }
   }
 
@@ -49,8 +41,8 @@ pub fn solve(input: Table, rules: [Rule], effort: Effort) -> Repair {
       after,
       cost: board.cost(place),
       evidence: evidence_from(input, rules[grounds.rule], grounds),
-      is_tie: row_plans[place.row].tied.has(place.column)
-        or lost_tied_vote(grid, verdicts, place.row, grounds),
+      is_tie: settlement.plans[place.row].tied.has(place.column)
+        or lost_tied_vote(grid, settlement.verdicts, place.row, grounds),
     })
   }
 

@@ -1,0 +1,119 @@
+// Improves on the vote, which looks at each group alone and so can't see what a verdict really
+// costs.
+//
+// An appeal gives one group another value, and plans again for every row that reads that verdict.
+// It stands only if those rows' total score goes down, so appeals can't go round in circles.
+
+import ./grid { Grid, Value }
+import ./plans { Plan, Score }
+import ./vote { Verdict }
+
+// How hard to look for a cheap repair. The dependencies hold in the result whatever this says.
+pub data Effort {
+  // How many sets of cells to compare for one row, before settling for a greedy choice.
+  tries_per_row: Size = 200,
+  // How many times to go over the groups whose rows might pay less with another value.
+  rounds: Size = 16,
+  // How many other values to try for a group in one round.
+  rivals_per_group: Size = 4,
+}
+
+pub type Settlement {
+  grid: read Grid,
+  effort: Effort,
+  // One for each group.
+  pub readonly verdicts: List<Verdict>,
+  // One for each row. Each is always the plan that the current verdicts lead to.
+  pub readonly plans: List<Plan> = [],
+  // For a group, the rows outside it whose plans have ever read its verdict.
+  visitors: Map<Size, Set<Size>> = Map(),
+  // The groups to hear in the next round.
+  due: Set<Size> = Set(),
+}
+
+pub fn settle(grid: Grid, effort: Effort) -> Settlement {
+  var settlement = Settlement { grid, effort, verdicts: vote.verdicts_for(grid) }
+  settlement.plans = List.filled(grid.height, Plan {})
+  for row in 0..grid.height { settlement.adopt(row, settlement.plan_for(row)) }
+
+  for _ in 0..effort.rounds {
+    if settlement.due.is_empty() { break }
+    for group in replace(edit settlement.due, Set()) { settlement.hear(group) }
+  }
+
+  settlement
+}
+
+fn Settlement.plan_for(self, row: Size) -> Plan {
+  plans.plan_row(@grid, @verdicts, row, @effort.tries_per_row)
+}
+
+fn Settlement.adopt(edit self, row: Size, take plan: Plan) {
+  if plan == @plans[row] { return }
+
+  for group in plan.visited {
+    @visitors.get_or_insert(group, Set()).add(row)
+    @due.add(group)
+  }
+
+  for rule in 0..@grid.rules.size {
+    if @grid.group_of(row, rule) is some(group) { @due.add(group) }
+  }
+
+  @plans[row] = plan
+}
+
+fn Settlement.hear(edit self, group: Size) {
+  if @verdicts[group].is_final { return }
+
+  var rows = copy @grid.groups[group].members
+  if @visitors.get(group) is some(visitors) { rows.append(visitors.keys()) }
+  for rival in @rivals(group, rows).first_items(@effort.rivals_per_group) {
+    if @appeal(group, rival, rows) { return }
+  }
+}
+
+// Returns the values that are worth an appeal, the most promising first. The rows that ask for a
+// value can save at most what they now pay, and the members that now pay nothing are sure to lose.
+fn Settlement.rivals(self, group: Size, rows: [Size]) -> List<Value?> {
+  var hopes = Map<Value?, Int>()
+  for row in rows {
+    for objection in @plans[row].objections {
+      if objection.group == group {
+        hopes.get_or_insert(objection.wanted, 0) += @plans[row].score.cost
+      }
+    }
+  }
+
+  heard = @grid.groups[group]
+  var sure_loss = 0
+  for member in heard.members {
+    if not @plans[member].freed.is_empty() { continue }
+    sure_loss += @grid.cost_of_losing(heard, member) else panic("a locked member's group is final")
+  }
+
+  hopes.retain((_, hope) => hope >= sure_loss)
+  hopes.keys().sorted_by(value => -hopes[value])
+}
+
+// Tries a value for a group, and keeps it if the rows do better.
+fn Settlement.appeal(edit self, group: Size, rival: Value?, rows: [Size]) -> Bool {
+  standing = replace(edit @verdicts[group].value, rival)
+  var before = Score {}, after = Score {}, new_plans = List<Plan>()
+  for row in rows { before = before.plus(@plans[row].score) }
+  for row in rows {
+    plan = @plan_for(row)
+    after = after.plus(plan.score)
+    if after >= before {
+      @verdicts[group].value = standing
+      return false
+    }
+
+    new_plans.push(plan)
+  }
+
+  // The vote no longer decides this group, so it doesn't matter that it was tied.
+  @verdicts[group].tied.clear()
+  for at, plan in take new_plans { @adopt(rows[at], plan) }
+  true
+}

@@ -1,0 +1,85 @@
+// Checks that repairs are cheap, by cases whose best repair is plain and by trying every repair.
+
+import rowmend { Dependency, Effort, Table }
+import ../core/samples { declare, sample }
+import ./model { Case }
+
+const chain = "zip > town, town > county"
+
+fn changed(input: Table, dependencies: Str, effort: Effort = Effort {}) -> List<Text> {
+  rowmend.repair(input, declare(dependencies), effort).changes
+    .map(change => "{change.row} {change.column} {change.after else "?"}")
+}
+
+test "a group gives way if that is cheaper than what its vote would upset" {
+  input = sample("zip town county", ["1*9 Ayr*2 N*2", "1*9 Rye S*9", "2*9 Ayr*9 N*9"])
+  expect changed(input, chain, Effort { rounds: 0 }) == ["1 zip ?"]
+  expect changed(input, chain) == ["0 town Rye", "0 county S"]
+}
+
+test "a correction can overturn a group that had no violation of its own" {
+  rows: List<Text> = ["1*50 Ayr*50 N", "2*50 Ayr*50 N", "1*50 Rye S*50", "3 Ely N"]
+  expect changed(sample("zip town county", rows), chain)
+    == ["0 county S", "1 county S", "2 town Ayr"]
+}
+
+test "copies of a row don't stop each other from giving up a cheap cell" {
+  rows = List<Text>.filled(3, "1*9 Ayr*9 N*9") + List<Text>.filled(2, "2*9 Ayr S*9")
+  expect changed(sample("zip town county", rows), chain) == ["3 town ?", "4 town ?"]
+}
+
+test "a row that isn't connected stays as it is, even if changing it would be cheap" {
+  // Correcting row 1's town would give it row 2's key.
+  rows: List<Text> = ["1! Ayr! Elm! a!", "1*9 Rye Oak*9 b*9", "2 Ayr Oak c"]
+  input = sample("zip town street route", rows)
+  expect changed(input, "zip > town, town street > route").all(line => line.starts_with("1 "))
+}
+
+// No repair can cost less than the cheapest set of cells whose loss leaves no violation. This tries
+// every cell of the first clash in turn.
+fn least_cost(input: Table, dependencies: [Dependency], limit: Int) -> Int {
+  clash = model.clashes(input, dependencies).keys().first() else return 0
+  var least = limit
+  for row in [clash.a, clash.b] {
+    for name in clash.dependency.from + [clash.dependency.to] {
+      :weight(weight) = model.cell_at(input, row, name).trust else continue
+      if weight >= least { continue }
+      var rest = copy input
+      rest.rows[row][model.column_of(input, name)].value = none
+      least = min(least, weight + least_cost(rest, dependencies, least - weight))
+    }
+  }
+
+  least
+}
+
+// Returns the cost of the package's repair and the least possible, unless locked cells conflict.
+fn costs(case: Case) -> (Int, Int)? {
+  if not model.locked_clashes(case.input, case.dependencies).is_empty() { return none }
+  cost = rowmend.repair(case.input, case.dependencies).cost()
+  (cost, least_cost(case.input, case.dependencies, cost))
+}
+
+test "with one dependency, no repair is cheaper" (seed: u64) {
+  var case = model.random_case(seed, max_rows: 6, max_columns: 3)
+  case.dependencies.truncate(1)
+  (cost, least) = costs(case) else return
+  expect cost == least
+}
+
+test "with overlapping dependencies, repairs are close to the cheapest" {
+  set_time_limit(120s)
+  var total = 0, total_least = 0, broken = 0, best_possible = 0
+  for seed in 0..2_000 {
+    (cost, least) = costs(model.random_case(u64(seed), max_rows: 5, max_columns: 4)) else continue
+    if cost == 0 { continue }
+    total += cost
+    total_least += least
+    broken += 1
+    if cost == least { best_possible += 1 }
+  }
+
+  // Part of the gap is by design: the least cost may come from blanking the middle of a chain.
+  expect total * 100 <= total_least * 115
+  expect best_possible * 100 >= broken * 85
+}
