@@ -18,7 +18,7 @@ pub data Repair {
 pub fn Repair.cost(self) -> Int { @changes.sum(change => change.cost) }
 
 pub fn solve(input: Table, rules: [Rule], effort: Effort) -> Repair {
-  grid = Grid.new(input, rules)
+  grid = Grid.new(input, distinct(rules))
   settlement = appeals.settle(grid, effort)
 
   var freed = List<Place>()
@@ -40,13 +40,22 @@ pub fn solve(input: Table, rules: [Rule], effort: Effort) -> Repair {
       before: text_of(input, place.column, board.old_value(place)),
       after,
       cost: board.cost(place),
-      evidence: evidence_from(input, rules[grounds.rule], grounds),
+      evidence: evidence_from(input, grid.rules[grounds.rule], grounds),
       is_tie: settlement.plans[place.row].tied.has(place.column)
         or lost_tied_vote(grid, settlement.verdicts, place.row, grounds),
     })
   }
 
   repair
+}
+
+// Leaves out the rules that can't be broken, and the repeats. An appeal changes one verdict, so it
+// could never win against a rule that is there twice.
+fn distinct(rules: [Rule]) -> List<Rule> {
+  var seen = Set<(List<Size>, Size)>()
+  rules.filter(rule => {
+    not rule.from.has(rule.to) and seen.add((Set.of(rule.from).keys().sorted(), rule.to))
+  })
 }
 
 fn text_of(input: Table, column: Size, value: Value) -> Text {

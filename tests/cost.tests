@@ -23,6 +23,11 @@ test "a correction can overturn a group that had no violation of its own" {
     == ["0 county S", "1 county S", "2 town Ayr"]
 }
 
+test "a dependency that is declared twice counts once" {
+  input = sample("zip town county", ["1*50 Ayr*50 N", "1*50 Rye S*50"])
+  expect changed(input, "{chain}, town town > county") == ["0 county S", "1 town Ayr"]
+}
+
 test "copies of a row don't stop each other from giving up a cheap cell" {
   rows = List<Text>.filled(3, "1*9 Ayr*9 N*9") + List<Text>.filled(2, "2*9 Ayr S*9")
   expect changed(sample("zip town county", rows), chain) == ["3 town ?", "4 town ?"]
