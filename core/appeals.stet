@@ -16,6 +16,9 @@ pub data Effort {
   rounds: Size = 16,
   // How many other values to try for a group in one round.
   rivals_per_group: Size = 4,
+  // Once appeals have compared this many sets of cells for one row, its groups get no more of them.
+  // This keeps the time in proportion to the rows, even if nearly every cell is wrong.
+  appeal_tries_per_row: Size = 1_000,
 }
 
 pub type Settlement {
@@ -24,16 +27,24 @@ pub type Settlement {
   // One for each group.
   pub readonly verdicts: List<Verdict>,
   // One for each row. Each is always the plan that the current verdicts lead to.
-  pub readonly plans: List<Plan> = [],
+  pub readonly plans: List<Plan>,
   // For a group, the rows outside it whose plans have ever read its verdict.
   visitors: Map<Size, Set<Size>> = Map(),
+  // For each row, how many sets of cells its appeals have tried.
+  tries: List<Size>,
   // The groups to hear in the next round.
   due: Set<Size> = Set(),
 }
 
 pub fn settle(grid: Grid, effort: Effort) -> Settlement {
-  var settlement = Settlement { grid, effort, verdicts: vote.verdicts_for(grid) }
-  settlement.plans = List.filled(grid.height, Plan {})
+  var settlement = Settlement {
+    grid,
+    effort,
+    verdicts: vote.verdicts_for(grid),
+    plans: List.filled(grid.height, Plan {}),
+    tries: List.filled(grid.height, 0),
+  }
+
   for row in 0..grid.height { settlement.adopt(row, settlement.plan_for(row)) }
 
   for _ in 0..effort.rounds {
@@ -69,6 +80,7 @@ fn Settlement.hear(edit self, group: Size) {
   var rows = copy @grid.groups[group].members
   if @visitors.get(group) is some(visitors) { rows.append(visitors.keys()) }
   for rival in @rivals(group, rows).first_items(@effort.rivals_per_group) {
+    if rows.any(row => @tries[row] >= @effort.appeal_tries_per_row) { return }
     if @appeal(group, rival, rows) { return }
   }
 }
@@ -103,6 +115,7 @@ fn Settlement.appeal(edit self, group: Size, rival: Value?, rows: [Size]) -> Boo
   for row in rows { before = before.plus(@plans[row].score) }
   for row in rows {
     plan = @plan_for(row)
+    @tries[row] += plan.tries
     after = after.plus(plan.score)
     if after >= before {
       @verdicts[group].value = standing

@@ -34,6 +34,8 @@ pub data Plan {
   // The groups whose verdicts the search read, although the row isn't a member.
   visited: List<Size> = [],
   objections: List<Objection> = [],
+  // How many sets of cells the search tried.
+  tries: Size = 0,
 }
 
 // After `max_tries` sets of cells, the search stops looking for the best plan and takes a good one.
@@ -66,7 +68,7 @@ type Culprit { column: Size, weight: Int }
 
 type Outcome = fits(Score) | clashes(List<Culprit>)
 
-fn Attempt.freeing(self, culprit: Culprit) -> Attempt {
+fn Attempt.freeing(take self, culprit: Culprit) -> Attempt {
   Attempt { cost: @cost + culprit.weight, freed: (@freed + [culprit.column]).sorted() }
 }
 
@@ -130,6 +132,7 @@ type Draft {
 
 // Fills the freed cells from the verdicts, until none is left to fill or a verdict is contradicted.
 fn Search.follow(edit self, attempt: Attempt) -> Outcome {
+  @plan.tries += 1
   var draft = Draft { values: copy @grid.row(@row) }
   for column in attempt.freed { draft.values[column] = none }
 

@@ -14,6 +14,7 @@ fn changed(input: Table, dependencies: Str, effort: Effort = Effort {}) -> List<
 test "a group gives way if that is cheaper than what its vote would upset" {
   input = sample("zip town county", ["1*9 Ayr*2 N*2", "1*9 Rye S*9", "2*9 Ayr*9 N*9"])
   expect changed(input, chain, Effort { rounds: 0 }) == ["1 zip ?"]
+  expect changed(input, chain, Effort { appeal_tries_per_row: 0 }) == ["1 zip ?"]
   expect changed(input, chain) == ["0 town Rye", "0 county S"]
 }
 

@@ -1,0 +1,108 @@
+// Repairs large tables of several shapes, and prints how long each took. The first argument, if
+// there is one, is the number of rows.
+
+import random
+import rowmend { Cell, Dependency, Repair, Table }
+
+fn depends(to: Str, from: [Text]) -> Dependency { Dependency { from: copy from, to } }
+
+fn cell(value: Str, weight: u32 = 1) -> Cell { Cell { value, trust: :weight(weight) } }
+
+fn locked(value: Str) -> Cell { Cell { value, trust: :locked } }
+
+fn timed(name: Str, input: Table, dependencies: [Dependency]) -> Repair {
+  start = Clock.monotonic()
+  found = rowmend.repair(input, dependencies)
+  Console.print("{name}: {found.changes.size} changes in {Clock.monotonic() - start}")
+  if not rowmend.find_violations(found.repaired, dependencies).is_empty() {
+    panic("a violation is left")
+  }
+
+  found
+}
+
+// Orders in which one cell in fifty has a typo or another row's value.
+fn orders(height: Size) {
+  var rng = random.new(1)
+  columns: List<Text> = ["zip", "town", "county", "code", "name", "price"]
+  clean = Table {
+    columns,
+    rows: List.filled_by(height, _ => {
+      zip = rng.below(height / 20)
+      code = rng.below(height / 50)
+      [zip, zip / 4, zip / 16, code, code, code % 90].map(number => cell("{number}"))
+    }),
+  }
+
+  var dirty = copy clean
+  for edit cells in dirty.rows {
+    for column in 0..columns.size {
+      match rng.below(100) {
+        0 => cells[column] = cell("typo {rng.below(height)}")
+        1 => cells[column] = clean.rows[rng.below(height)][column]
+        else => {}
+      }
+    }
+  }
+
+  found = timed("orders", dirty, [
+    depends("town", ["zip"]),
+    depends("county", ["town"]),
+    depends("name", ["code"]),
+    depends("code", ["name"]),
+    depends("price", ["code"]),
+  ])
+
+  var replaced = 0, right = 0
+  for change in found.changes {
+    if change.after is none { continue }
+    column = columns.find(change.column) else panic("a change names a column")
+    replaced += 1
+    if change.after == clean.rows[change.row][column].value { right += 1 }
+  }
+
+  Console.print("  {right} of {replaced} replacements are the value from before the damage")
+  if replaced == 0 or right * 100 < replaced * 95 { panic("too many replacements are wrong") }
+}
+
+// Every row is in one group and has a value of its own, so each is a rival of all the others.
+fn one_group(height: Size) {
+  rows = List<List<Cell>>.filled_by(height, row => [locked("1"), cell("t{row}"), cell("c{row}")])
+  dependencies = [depends("town", ["zip"]), depends("county", ["zip"])]
+  found = timed("one group", Table { columns: ["zip", "town", "county"], rows }, dependencies)
+  if found.cost() != 2 * (height - 1) { panic("one row should have been kept") }
+}
+
+// Each row contradicts the one before it by one dependency, and the one after it by the other.
+fn zigzag(height: Size) {
+  rows = List<List<Cell>>.filled_by(height, row => [cell("{row / 2}"), cell("{(row + 1) / 2}")])
+  _ = timed("zigzag", Table { columns: ["a", "b"], rows }, [
+    depends("b", ["a"]),
+    depends("a", ["b"]),
+  ])
+}
+
+// Random values and weights under a ring of dependencies, so that nearly every row has to change.
+fn noise(name: Str, height: Size, width: Size) {
+  var rng = random.new(2)
+  columns = List.filled_by(width, column => "c{column}")
+  rows = List.filled_by(height, _ => {
+    columns.map(_ => cell("{rng.below(height / 10)}", u32(1 + rng.below(9))))
+  })
+
+  ring = List.filled_by(width, at => depends(columns[(at + 1) % width], [columns[at]]))
+  _ = timed(name, Table { columns, rows }, ring)
+}
+
+fn main() {
+  height = match Env.args() {
+    [arg] => arg.to_int() else panic("the argument is a number of rows")
+    else => 50_000
+  }
+
+  orders(height)
+  one_group(height)
+  zigzag(height)
+  noise("noise", height / 10, 4)
+  noise("wide noise", height / 200, 30)
+}
