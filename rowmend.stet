@@ -5,6 +5,7 @@ pub module
 
 import ./core/appeals
 import ./core/changes
+import ./core/promises { invents_nothing, keeps_locked_cells }
 import ./core/solver
 import ./core/tables
 import ./core/violations
@@ -34,6 +35,9 @@ LockedConflicts is Shown {
 // Returns a copy of the table that obeys every dependency, and the changes that were made to it.
 pub fn repair(input: Table, dependencies: [Dependency], effort: Effort = Effort {}) -> Repair
     fails InvalidInput | LockedConflicts {
+  claim if succeeds { keeps_locked_cells(input, result.repaired) }
+  claim if succeeds { invents_nothing(input, result.repaired) }
+
   rules = tables.rules_for(input, dependencies)
   conflicts = violations.find(input, rules, :locked_rows)
   if not conflicts.is_empty() { fail LockedConflicts { conflicts } }
@@ -48,6 +52,9 @@ pub fn repair_around_conflicts(
   dependencies: [Dependency],
   effort: Effort = Effort {},
 ) -> (Repair, List<Violation>) fails InvalidInput {
+  claim if succeeds { keeps_locked_cells(input, result.0.repaired) }
+  claim if succeeds { invents_nothing(input, result.0.repaired) }
+
   rules = tables.rules_for(input, dependencies)
   (solver.solve(input, rules, effort), violations.find(input, rules, :locked_rows))
 }

@@ -3,7 +3,9 @@
 import ./appeals { Effort }
 import ./board { Board, Grounds, Place }
 import ./changes { Change, Evidence }
+import ./edits { Edit }
 import ./grid { Grid, Value }
+import ./promises { invents_nothing, keeps_locked_cells }
 import ./tables { Rule, Table }
 import ./vote { Verdict }
 
@@ -18,6 +20,14 @@ pub data Repair {
 pub fn Repair.cost(self) -> Int { @changes.sum(change => change.cost) }
 
 pub fn solve(input: Table, rules: [Rule], effort: Effort) -> Repair {
+  claim keeps_locked_cells(input, result.repaired)
+  claim invents_nothing(input, result.repaired)
+
+  (proposed, changes) = propose(input, rules, effort)
+  Repair { repaired: edits.apply(input, proposed), changes }
+}
+
+fn propose(input: Table, rules: [Rule], effort: Effort) -> (List<Edit>, List<Change>) {
   grid = Grid.new(input, distinct(rules))
   settlement = appeals.settle(grid, effort)
 
@@ -27,26 +37,24 @@ pub fn solve(input: Table, rules: [Rule], effort: Effort) -> Repair {
   }
 
   board = Board.new(grid, freed)
-  var repair = Repair { repaired: input, changes: [] }
-  for place in freed {
-    if board.get(place) == board.old_value(place) { continue }
-
+  changed = freed.filter(place => board.get(place) != board.old_value(place))
+  proposed =
+    changed.map(place => Edit { row: place.row, column: place.column, source: board.get(place) })
+  changes = changed.map(place => {
     grounds = board.grounds_for(place)
-    after = board.get(place).map(value => text_of(input, place.column, value))
-    repair.repaired.rows[place.row][place.column].value = after
-    repair.changes.push(Change {
+    Change {
       row: place.row,
       column: input.columns[place.column],
       before: text_of(input, place.column, board.old_value(place)),
-      after,
+      after: board.get(place).map(value => text_of(input, place.column, value)),
       cost: board.cost(place),
       evidence: evidence_from(input, grid.rules[grounds.rule], grounds),
       is_tie: settlement.plans[place.row].tied.has(place.column)
         or lost_tied_vote(grid, settlement.verdicts, place.row, grounds),
-    })
-  }
+    }
+  })
 
-  repair
+  (proposed, changes)
 }
 
 // Leaves out the rules that can't be broken, and the repeats. An appeal changes one verdict, so it

@@ -1,0 +1,71 @@
+// What a repair promises, stated on the caller's own tables and names. Only claims use these, and
+// they call none of the package's code.
+
+import ./tables { Cell, Dependency, Table }
+
+pub spec fn position(columns: [Text], name: Str) -> Int {
+  columns.find_where(column => column == name) else columns.size
+}
+
+pub spec fn value_at(cells: [Cell], column: Int) -> Text? {
+  if 0 <= column < cells.size { cells[column].value } else { none }
+}
+
+pub spec fn is_locked_at(cells: [Cell], column: Int) -> Bool {
+  0 <= column < cells.size and cells[column].trust is :locked
+}
+
+// The rows have the same known key, and different known values.
+pub spec fn breaks(columns: [Text], dependency: Dependency, a: [Cell], b: [Cell]) -> Bool {
+  to = position(columns, dependency.to)
+  value_at(a, to) is not none
+    and value_at(b, to) is not none
+    and value_at(a, to) != value_at(b, to)
+    and every name in dependency.from {
+      value_at(a, position(columns, name)) is not none
+        and value_at(a, position(columns, name)) == value_at(b, position(columns, name))
+    }
+}
+
+// All of the row's cells that the dependency names are locked.
+pub spec fn is_locked_for(columns: [Text], dependency: Dependency, cells: [Cell]) -> Bool {
+  is_locked_at(cells, position(columns, dependency.to))
+    and every name in dependency.from { is_locked_at(cells, position(columns, name)) }
+}
+
+pub spec fn obeys(subject: Table, dependency: Dependency) -> Bool {
+  every a in subject.rows {
+    every b in subject.rows { not breaks(subject.columns, dependency, a, b) }
+  }
+}
+
+pub spec fn obeys_where_unlocked(subject: Table, dependency: Dependency) -> Bool {
+  every a in subject.rows {
+    every b in subject.rows {
+      is_locked_for(subject.columns, dependency, a) or not breaks(subject.columns, dependency, a, b)
+    }
+  }
+}
+
+// The output has the input's columns, rows and trust, and its locked cells are as they were.
+pub spec fn keeps_locked_cells(input: Table, output: Table) -> Bool {
+  output.columns == input.columns
+    and output.rows.size == input.rows.size
+    and every row, cells in output.rows {
+      cells.size == input.rows[row].size and every column, cell in cells {
+        cell.trust == input.rows[row][column].trust
+          and (cell.trust is not :locked or cell.value == input.rows[row][column].value)
+      }
+    }
+}
+
+pub spec fn column_has(input: Table, column: Int, value: Text?) -> Bool {
+  any source in input.rows { value_at(source, column) == value }
+}
+
+// Every known value in the output is in the same column of the input.
+pub spec fn invents_nothing(input: Table, output: Table) -> Bool {
+  every cells in output.rows {
+    every column, cell in cells { cell.value is none or column_has(input, column, cell.value) }
+  }
+}
