@@ -4,8 +4,9 @@
 pub module
 
 import ./core/appeals
+import ./core/audit
 import ./core/changes
-import ./core/promises { invents_nothing, keeps_locked_cells }
+import ./core/promises { invents_nothing, keeps_locked_cells, obeys, obeys_where_unlocked }
 import ./core/solver
 import ./core/tables
 import ./core/violations
@@ -35,13 +36,23 @@ LockedConflicts is Shown {
 // Returns a copy of the table that obeys every dependency, and the changes that were made to it.
 pub fn repair(input: Table, dependencies: [Dependency], effort: Effort = Effort {}) -> Repair
     fails InvalidInput | LockedConflicts {
+  claim if succeeds {
+    every dependency in dependencies { obeys(result.repaired, dependency) }
+  }
+
   claim if succeeds { keeps_locked_cells(input, result.repaired) }
   claim if succeeds { invents_nothing(input, result.repaired) }
 
   rules = tables.rules_for(input, dependencies)
   conflicts = violations.find(input, rules, :locked_rows)
   if not conflicts.is_empty() { fail LockedConflicts { conflicts } }
-  solver.solve(input, rules, effort)
+
+  found = solver.solve(input, rules, effort)
+  if not rules.all(rule => audit.passes(found.repaired, rule, excuse_locked: false)) {
+    panic("a repair obeys every dependency")
+  }
+
+  found
 }
 
 // Like `repair`, but returns the conflicts among locked cells and repairs everything else. They are
@@ -52,11 +63,20 @@ pub fn repair_around_conflicts(
   dependencies: [Dependency],
   effort: Effort = Effort {},
 ) -> (Repair, List<Violation>) fails InvalidInput {
+  claim if succeeds {
+    every dependency in dependencies { obeys_where_unlocked(result.0.repaired, dependency) }
+  }
+
   claim if succeeds { keeps_locked_cells(input, result.0.repaired) }
   claim if succeeds { invents_nothing(input, result.0.repaired) }
 
   rules = tables.rules_for(input, dependencies)
-  (solver.solve(input, rules, effort), violations.find(input, rules, :locked_rows))
+  found = solver.solve(input, rules, effort)
+  if not rules.all(rule => audit.passes(found.repaired, rule, excuse_locked: true)) {
+    panic("only locked rows disagree after a repair")
+  }
+
+  (found, violations.find(input, rules, :locked_rows))
 }
 
 // Lists the groups of rows that break a dependency, in the order of the dependencies.
