@@ -6,7 +6,10 @@ pub module
 import ./core/appeals
 import ./core/audit
 import ./core/changes
-import ./core/promises { invents_nothing, keeps_locked_cells, obeys, obeys_where_unlocked }
+import ./core/promises {
+  has_locked_conflict, invents_nothing, is_well_formed, keeps_locked_cells, obeys,
+  obeys_where_unlocked,
+}
 import ./core/solver
 import ./core/tables
 import ./core/violations
@@ -36,6 +39,11 @@ LockedConflicts is Shown {
 // Returns a copy of the table that obeys every dependency, and the changes that were made to it.
 pub fn repair(input: Table, dependencies: [Dependency], effort: Effort = Effort {}) -> Repair
     fails InvalidInput | LockedConflicts {
+  claim (fails InvalidInput) == not is_well_formed(input, dependencies)
+  claim if fails LockedConflicts(_) {
+    any dependency in dependencies { has_locked_conflict(input, dependency) }
+  }
+
   claim if succeeds {
     every dependency in dependencies { obeys(result.repaired, dependency) }
   }
@@ -63,6 +71,7 @@ pub fn repair_around_conflicts(
   dependencies: [Dependency],
   effort: Effort = Effort {},
 ) -> (Repair, List<Violation>) fails InvalidInput {
+  claim succeeds == is_well_formed(input, dependencies)
   claim if succeeds {
     every dependency in dependencies { obeys_where_unlocked(result.0.repaired, dependency) }
   }

@@ -47,6 +47,26 @@ pub spec fn obeys_where_unlocked(subject: Table, dependency: Dependency) -> Bool
   }
 }
 
+// Two rows break the dependency, and neither can be changed to mend that.
+pub spec fn has_locked_conflict(subject: Table, dependency: Dependency) -> Bool {
+  any a in subject.rows {
+    any b in subject.rows {
+      is_locked_for(subject.columns, dependency, a)
+        and is_locked_for(subject.columns, dependency, b)
+        and breaks(subject.columns, dependency, a, b)
+    }
+  }
+}
+
+// The columns have distinct names, the rows are full, and the dependencies name real columns.
+pub spec fn is_well_formed(input: Table, dependencies: [Dependency]) -> Bool {
+  (every at, name in input.columns { not input.columns[..at].has(name) })
+    and (every cells in input.rows { cells.size == input.columns.size })
+    and every dependency in dependencies {
+      input.columns.has(dependency.to) and every name in dependency.from { input.columns.has(name) }
+    }
+}
+
 // The output has the input's columns, rows and trust, and its locked cells are as they were.
 pub spec fn keeps_locked_cells(input: Table, output: Table) -> Bool {
   output.columns == input.columns

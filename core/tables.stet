@@ -131,6 +131,7 @@ pub fn Rule.key_in(self, cells: [Cell]) -> List<Text>? {
 
 // Checks the input, and returns one rule for each dependency, in the same order.
 pub fn rules_for(input: Table, dependencies: [Dependency]) -> List<Rule> fails InvalidInput {
+  claim succeeds == promises.is_well_formed(input, dependencies)
   claim if succeeds {
     result.size == dependencies.size and every at, rule in result {
       rule.declared == dependencies[at] and rule.is_resolved_in(input.columns)
