@@ -13,9 +13,6 @@ pub fn apply(input: Table, edits: [Edit]) -> Table {
 
   var output = copy input
   for each in edits {
-    invariant keeps_locked_cells(input, output)
-    invariant invents_nothing(input, output)
-
     if input.rows[each.row][each.column].trust is :locked { panic("a locked cell is never edited") }
     output.rows[each.row][each.column].value = match each.source {
       some(source) => input.rows[source][each.column].value

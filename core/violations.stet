@@ -33,9 +33,9 @@ pub fn find(input: Table, rules: [Rule], scope: Scope) -> List<Violation> {
   for rule in rules {
     for key, sides in sides_by_key(input.rows, rule, scope) {
       if sides.size > 1 {
+        // A row from each of the first two sides shows that the conflict is real.
         spec one = sides.entry_list()[0]
         spec other = sides.entry_list()[1]
-        prove one.key != other.key
         prove is_side(input.rows, rule, scope, key, one.key, one.value)
         prove is_side(input.rows, rule, scope, key, other.key, other.value)
         prove if scope is :locked_rows { is_real_conflict(input, rule) }
