@@ -11,7 +11,8 @@ pub data Change {
   // The cell's weight.
   cost: Int,
   evidence: Evidence,
-  // True if an equally well supported choice would have kept this cell. Review these first.
+  // True if the row lost a tied vote, or could as well have changed another cell. Review these
+  // first.
   is_tie: Bool,
 }
 

@@ -1,0 +1,29 @@
+// Repairs a small file of orders, and prints the table and the reason for each change.
+
+import csv
+import rowmend { Dependency, Table }
+import unicode
+
+const orders: Str = embed "orders.csv"
+
+fn main() {
+  lines = csv.rows(orders, ',')
+  var input = Table.from_text(lines[0], lines[1..], unknown: "")
+
+  // People get a product's name right more often than its code, and someone has checked row 0.
+  input.trust_column("product", :weight(2))
+  input.trust_row(0, :locked)
+
+  found = rowmend.repair(input, [
+    Dependency { from: ["zip"], to: "town" },
+    Dependency { from: ["town"], to: "county" },
+    Dependency { from: ["code"], to: "product" },
+    Dependency { from: ["product"], to: "code" },
+  ])
+
+  var rows = found.repaired.rows.map(cells => cells.map(cell => "{cell.value else "?"}"))
+  rows.insert(0, input.columns)
+  Console.print(unicode.format_table(rows, []))
+  for change in found.changes { Console.print("{change}") }
+  Console.print("total cost: {found.cost()}")
+}
