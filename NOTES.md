@@ -5,6 +5,7 @@
 - **What if the evidence is tied?** The earliest row's value wins, and the change is flagged as a tie. Making both sides unknown would avoid the guess, at twice the cost.
 - **What does "connected to a violation" mean?** Two rows are linked if a dependency compares them: they have the same known values in its `from` columns, and both know its `to` column. A row is connected if a chain of links leads to a row that breaks a dependency.
 - **What supports a value?** Only a declared dependency, read from left to right. A row that leaves its postal code's group gets an unknown code, even if its town appears with just one other code, unless something is declared to determine the code.
+- **May an unknown hide a contradiction?** With zip -> town and town -> county, two rows with one zip and two counties obey both rules once a town is blanked, though no town could ever be filled in. The search doesn't count that as a way out unless locks leave no other. It changes the zip or the county, even if that costs more.
 
 ## Rules that must always hold
 1. In my repaired table, no two rows with known values break a dependency that I declared.
@@ -13,3 +14,14 @@
 4. No value is invented: a replacement comes from the same column of my table.
 5. A row that isn't connected to any violation comes back as I gave it.
 6. Every change is listed, with evidence that I can check against the repaired table.
+
+## Other rules
+- A cell that is unknown in the input stays unknown, even if a dependency could fill it.
+- Making a cell unknown costs the same as replacing it. At equal cost, fewer unknowns win, and then fewer changes.
+- A weight may be 0. Such a cell is free to change, but still only changes if it has to.
+- A locked conflict needs two rows whose cells are locked in all of a dependency's columns. If one of those cells isn't locked, it gives way.
+- Where locked rows conflict, `repair_around_conflicts` takes no side. Every other row of that group gets an unknown cell or leaves the group.
+- A row that breaks no dependency itself may still change, if it's connected to one that does and that is cheaper.
+- A dependency with no `from` columns asks for one value in the whole column. One whose `to` is among its `from` columns always holds.
+- A dependency that is declared twice has its violations and conflicts listed twice.
+- The same input always gives the same repair.
