@@ -98,6 +98,7 @@ fn Search.run(edit self, max_tries: Size) {
   if best is none { @finish_greedily(last) }
 }
 
+// Each pass frees a cell that was still kept, so this ends within the width of the row.
 fn Search.finish_greedily(edit self, take start: Attempt) {
   var attempt = start
   loop {
