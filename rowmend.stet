@@ -7,8 +7,8 @@ import ./core/appeals
 import ./core/audit
 import ./core/changes
 import ./core/promises {
-  has_locked_conflict, invents_nothing, is_well_formed, keeps_locked_cells, obeys,
-  obeys_where_unlocked,
+  has_locked_conflict, invents_nothing, is_well_formed, keeps_locked_cells, obeys, misses_no_pair,
+  obeys_where_unlocked, reports_violations,
 }
 import ./core/solver
 import ./core/tables
@@ -44,6 +44,10 @@ pub fn repair(input: Table, dependencies: [Dependency], effort: Effort = Effort 
     any dependency in dependencies { has_locked_conflict(input, dependency) }
   }
 
+  claim if fails LockedConflicts(refusal) {
+    reports_violations(input, dependencies, refusal.conflicts, :locked_rows)
+  }
+
   claim if succeeds {
     every dependency in dependencies { obeys(result.repaired, dependency) }
   }
@@ -76,6 +80,17 @@ pub fn repair_around_conflicts(
     every dependency in dependencies { obeys_where_unlocked(result.0.repaired, dependency) }
   }
 
+  claim if succeeds {
+    reports_violations(input, dependencies, result.1, :locked_rows)
+  }
+
+  // The caller is never handed a table with a violation that they weren't told of.
+  claim if succeeds {
+    every dependency in dependencies {
+      misses_no_pair(result.0.repaired, dependency, result.1, :all_rows)
+    }
+  }
+
   claim if succeeds { keeps_locked_cells(input, result.0.repaired) }
   claim if succeeds { invents_nothing(input, result.0.repaired) }
 
@@ -91,5 +106,8 @@ pub fn repair_around_conflicts(
 // Lists the groups of rows that break a dependency, in the order of the dependencies.
 pub fn find_violations(input: Table, dependencies: [Dependency]) -> List<Violation>
     fails InvalidInput {
+  claim succeeds == is_well_formed(input, dependencies)
+  claim if succeeds { reports_violations(input, dependencies, result, :all_rows) }
+
   violations.find(input, tables.rules_for(input, dependencies), :all_rows)
 }

@@ -2,6 +2,7 @@
 // they call none of the package's code.
 
 import ./tables { Cell, Dependency, Table }
+import ./violations { Scope, Violation }
 
 pub spec fn position(columns: [Text], name: Str) -> Int {
   columns.find_where(column => column == name) else columns.size
@@ -88,4 +89,97 @@ pub spec fn invents_nothing(input: Table, output: Table) -> Bool {
   every cells in output.rows {
     every column, cell in cells { cell.value is none or column_has(input, column, cell.value) }
   }
+}
+
+// The row has `key` in the dependency's `from` columns, and `value` in its `to` column.
+pub spec fn says(
+  columns: [Text],
+  dependency: Dependency,
+  cells: [Cell],
+  key: [Text],
+  value: Str,
+) -> Bool {
+  value_at(cells, position(columns, dependency.to)) == value
+    and key.size == dependency.from.size
+    and every at, name in dependency.from { value_at(cells, position(columns, name)) == key[at] }
+}
+
+pub spec fn is_in_scope(
+  columns: [Text],
+  dependency: Dependency,
+  cells: [Cell],
+  scope: Scope,
+) -> Bool {
+  scope is :all_rows or is_locked_for(columns, dependency, cells)
+}
+
+pub spec fn breaks_in_scope(
+  columns: [Text],
+  dependency: Dependency,
+  a: [Cell],
+  b: [Cell],
+  scope: Scope,
+) -> Bool {
+  is_in_scope(columns, dependency, a, scope)
+    and is_in_scope(columns, dependency, b, scope)
+    and breaks(columns, dependency, a, b)
+}
+
+// There are two sides or more, each with a value of its own, and with rows that really have it.
+pub spec fn is_real(subject: Table, violation: Violation, scope: Scope) -> Bool {
+  violation.sides.size > 1 and every at, side in violation.sides {
+    (every earlier in 0..at { violation.sides[earlier].value != side.value })
+      and side.rows.size > 0
+      and every row in side.rows {
+        row < subject.rows.size
+          and is_in_scope(subject.columns, violation.dependency, subject.rows[row], scope)
+          and says(
+            subject.columns,
+            violation.dependency,
+            subject.rows[row],
+            violation.key,
+            side.value,
+          )
+      }
+  }
+}
+
+pub spec fn names_row(violation: Violation, row: Int) -> Bool {
+  any side in violation.sides {
+    any each in side.rows { each == row }
+  }
+}
+
+pub spec fn names_pair(violations: [Violation], dependency: Dependency, a: Int, b: Int) -> Bool {
+  any violation in violations {
+    violation.dependency == dependency and names_row(violation, a) and names_row(violation, b)
+  }
+}
+
+// Any two rows in scope that break the dependency are listed together.
+pub spec fn misses_no_pair(
+  subject: Table,
+  dependency: Dependency,
+  violations: [Violation],
+  scope: Scope,
+) -> Bool {
+  every a, one in subject.rows {
+    every b, other in subject.rows {
+      if breaks_in_scope(subject.columns, dependency, one, other, scope) {
+        names_pair(violations, dependency, a, b)
+      }
+    }
+  }
+}
+
+// The list has the whole truth about the rows in scope, and nothing else.
+pub spec fn reports_violations(
+  subject: Table,
+  dependencies: [Dependency],
+  violations: [Violation],
+  scope: Scope,
+) -> Bool {
+  (every violation in violations {
+    dependencies.has(violation.dependency) and is_real(subject, violation, scope)
+  }) and every dependency in dependencies { misses_no_pair(subject, dependency, violations, scope) }
 }

@@ -1,6 +1,6 @@
 // Finds the rows that break a dependency.
 
-import ./promises { has_locked_conflict, value_at }
+import ./promises { breaks_in_scope, is_real, misses_no_pair, names_pair, names_row, value_at }
 import ./tables { Cell, Dependency, Rule, Table }
 
 // Rows that have the same `key` in a dependency's `from` columns, and differ in its `to` column.
@@ -25,34 +25,84 @@ Violation is Shown {
 pub type Scope = all_rows | locked_rows
 
 pub fn find(input: Table, rules: [Rule], scope: Scope) -> List<Violation> {
-  claim if scope is :locked_rows and not result.is_empty() {
-    any rule in rules { is_real_conflict(input, rule) }
+  proved require every rule in rules { rule.is_resolved_in(input.columns) }
+  claim every violation in result {
+    is_real(input, violation, scope) and any rule in rules { rule.declared == violation.dependency }
   }
 
+  claim every rule in rules { misses_no_pair(input, rule.declared, result, scope) }
+
   var found = List<Violation>()
-  for rule in rules {
-    for key, sides in sides_by_key(input.rows, rule, scope) {
-      if sides.size > 1 {
-        // A row from each of the first two sides shows that the conflict is real.
-        spec one = sides.entry_list()[0]
-        spec other = sides.entry_list()[1]
-        prove is_side(input.rows, rule, scope, key, one.key, one.value)
-        prove is_side(input.rows, rule, scope, key, other.key, other.value)
-        prove if scope is :locked_rows { is_real_conflict(input, rule) }
-        found.push(Violation {
-          dependency: rule.declared,
-          key,
-          sides: sides.map((value, rows) => Side { value, rows }),
-        })
+  for rule in rules { found.append(violations_of(input, rule, scope)) }
+  found
+}
+
+fn violations_of(input: Table, rule: Rule, scope: Scope) -> List<Violation> {
+  proved require rule.is_resolved_in(input.columns)
+  claim every violation in result {
+    violation.dependency == rule.declared and is_real(input, violation, scope)
+  }
+
+  claim misses_no_pair(input, rule.declared, result, scope)
+
+  groups = sides_by_key(input.rows, rule, scope)
+  var found = List<Violation>()
+  for key, sides in groups {
+    invariant every violation in found {
+      violation.dependency == rule.declared and is_real(input, violation, scope)
+    }
+
+    invariant every each, its_sides in groups {
+      if not _rest.has(each) and its_sides.size > 1 {
+        any violation in found { names_all(violation, its_sides) }
       }
     }
+
+    if sides.size > 1 { found.push(violation_at(input, rule, scope, key, sides)) }
+  }
+
+  // Two rows that disagree are filed under one key and two values, so that key was reported.
+  prove every a, one in input.rows {
+    every b, other in input.rows {
+      if breaks_in_scope(input.columns, rule.declared, one, other, scope) {
+        names_pair(found, rule.declared, a, b)
+      }
+    }
+  } by {
+    prove rule.key(one) == rule.key(other)
+    prove is_filed(groups, rule, one, a) and is_filed(groups, rule, other, b)
+    prove groups[rule.key(one)].size > 1
   }
 
   found
 }
 
-spec fn is_real_conflict(input: Table, rule: Rule) -> Bool {
-  if rule.is_resolved_in(input.columns) { has_locked_conflict(input, rule.declared) }
+type Sides = Map<Text, List<Size>>
+
+spec fn names_all(violation: Violation, sides: Sides) -> Bool {
+  every _, members in sides {
+    every row in members { names_row(violation, row) }
+  }
+}
+
+fn violation_at(input: Table, rule: Rule, scope: Scope, key: [Text], sides: Sides) -> Violation {
+  proved require rule.is_resolved_in(input.columns) and sides.size > 1
+  proved require every value, members in sides {
+    is_side(input.rows, rule, scope, key, value, members)
+  }
+
+  claim result.dependency == rule.declared and is_real(input, result, scope)
+  claim names_all(result, sides)
+
+  Violation {
+    dependency: rule.declared,
+    key: copy key,
+    sides: sides.map((value, rows) => Side { value, rows }),
+  }
+}
+
+spec fn is_counted(rule: Rule, scope: Scope, cells: [Cell]) -> Bool {
+  (scope is :all_rows or rule.locks(cells)) and rule.compares(cells)
 }
 
 // There is at least one member, and each is a row in scope that has this key and value.
@@ -66,26 +116,37 @@ spec fn is_side(
 ) -> Bool {
   members.size > 0 and every row in members {
     row < rows.size
-      and (scope is :all_rows or rule.locks(rows[row]))
-      and rule.has_key(rows[row])
+      and is_counted(rule, scope, rows[row])
       and rule.key(rows[row]) == key
       and value_at(rows[row], rule.to) == value
   }
 }
 
-fn sides_by_key(
-  rows: [List<Cell>],
-  rule: Rule,
-  scope: Scope,
-) -> Map<List<Text>, Map<Text, List<Size>>> {
+// The row is listed under its key and its value.
+spec fn is_filed(groups: Map<List<Text>, Sides>, rule: Rule, cells: [Cell], row: Size) -> Bool {
+  groups.get(rule.key(cells)) is some(sides)
+    and value_at(cells, rule.to) is some(value)
+    and sides.get(value) is some(members)
+    and members.has(row)
+}
+
+fn sides_by_key(rows: [List<Cell>], rule: Rule, scope: Scope) -> Map<List<Text>, Sides> {
   claim every key, sides in result {
     every value, members in sides { is_side(rows, rule, scope, key, value, members) }
   }
 
-  var groups = Map<List<Text>, Map<Text, List<Size>>>()
+  claim every row, cells in rows {
+    if is_counted(rule, scope, cells) { is_filed(result, rule, cells, row) }
+  }
+
+  var groups = Map<List<Text>, Sides>()
   for row, cells in rows {
     invariant every each, sides in groups {
       every text, members in sides { is_side(rows, rule, scope, each, text, members) }
+    }
+
+    invariant every done in 0..row {
+      if is_counted(rule, scope, rows[done]) { is_filed(groups, rule, rows[done], done) }
     }
 
     if scope is :locked_rows and not rule.is_locked_in(cells) { continue }

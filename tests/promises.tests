@@ -19,6 +19,23 @@ fn pairs_in(violations: [Violation]) -> Set<Clash> {
   pairs
 }
 
+// The claims say which rows are listed. This adds that nothing is listed twice, and the order.
+fn check_order(input: Table, dependencies: [Dependency]) {
+  var expected = List<Violation>()
+  for dependency in dependencies {
+    violations = rowmend.find_violations(input, [dependency])
+    expect Set.of(violations.map(violation => violation.key)).size == violations.size
+    for violation in violations {
+      expect violation.sides.map(side => side.rows[0]).is_sorted()
+      expect violation.sides.all(side => side.rows == Set.of(side.rows).keys().sorted())
+    }
+
+    expected.append(violations)
+  }
+
+  expect rowmend.find_violations(input, dependencies) == expected
+}
+
 fn has_key(input: Table, row: Size, dependency: Dependency, key: [Text]) -> Bool {
   dependency.from.map(name => cell_at(input, row, name).value) == key.map(text => some(text))
 }
@@ -50,6 +67,7 @@ fn check_evidence(input: Table, repaired: Table, change: Change) {
 fn check_promises(case: Case, effort: Effort) {
   Case { input, dependencies } = case
   expect pairs_in(rowmend.find_violations(input, dependencies)) == clashes(input, dependencies)
+  check_order(input, dependencies)
 
   (found, conflicts) = rowmend.repair_around_conflicts(input, dependencies, effort)
   unavoidable = model.locked_clashes(input, dependencies)
