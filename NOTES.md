@@ -17,6 +17,7 @@
 
 ## Other rules
 - A cell that is unknown in the input stays unknown, even if a dependency could fill it.
+- A cell only takes a value that a row with the same key had in the input. A replacement doesn't support a second one, so that second cell becomes unknown.
 - Making a cell unknown costs the same as replacing it. At equal cost, fewer unknowns win, and then fewer changes.
 - A weight may be 0. Such a cell is free to change, but still only changes if it has to.
 - A locked conflict needs two rows whose cells are locked in all of a dependency's columns. If one of those cells isn't locked, it gives way.

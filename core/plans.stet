@@ -127,9 +127,12 @@ fn Search.note_tie(edit self, rival: Attempt) {
 // The row as an attempt would leave it.
 type Draft {
   values: List<Value?>,
-  // For each freed cell that has a new value, the kept cells that the value was derived from.
-  origins: Map<Size, List<Size>> = Map(),
+  // One for each freed cell that has a new value.
+  origins: Map<Size, Origin> = Map(),
 }
+
+// The group that dictated a new value, and the kept cells that the value was derived from.
+type Origin { group: Size, kept: List<Size> }
 
 // Fills the freed cells from the verdicts, until none is left to fill or a verdict is contradicted.
 fn Search.follow(edit self, attempt: Attempt) -> Outcome {
@@ -146,12 +149,20 @@ fn Search.follow(edit self, attempt: Attempt) -> Outcome {
         if @verdicts[group].value == value { continue }
         @plan.objections.push_unique(Objection { group, wanted: value })
 
+        // If two groups want different values in one cell, either could give way.
+        if draft.origins.get(rule.to) is some(origin) {
+          @plan.objections.push_unique(Objection {
+            group: origin.group,
+            wanted: @verdicts[group].value,
+          })
+        }
+
         // If locked cells alone are to blame, nothing in this row can help.
         culprits = @culprits(rule, draft)
         if not culprits.is_empty() { return :clashes(culprits) }
       } else if attempt.freed.has(rule.to) and @dictated_by(group) is some(value) {
         draft.values[rule.to] = value
-        draft.origins[rule.to] = draft.kept_cells_behind(rule.from)
+        draft.origins[rule.to] = Origin { group, kept: draft.kept_cells_behind(rule.from) }
         has_news = true
       }
     }
@@ -198,7 +209,7 @@ fn Draft.kept_cells_behind(self, columns: [Size]) -> List<Size> {
   var kept = List<Size>()
   for column in columns {
     match @origins.get(column) {
-      some(origins) => for origin in origins { kept.push_unique(origin) }
+      some(origin) => for source in origin.kept { kept.push_unique(source) }
       none => kept.push_unique(column)
     }
   }

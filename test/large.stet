@@ -13,7 +13,8 @@ fn locked(value: Str) -> Cell { Cell { value, trust: :locked } }
 fn timed(name: Str, input: Table, dependencies: [Dependency]) -> Repair {
   start = Clock.monotonic()
   found = rowmend.repair(input, dependencies)
-  Console.print("{name}: {found.changes.size} changes in {Clock.monotonic() - start}")
+  took = Clock.monotonic() - start
+  Console.print("{name}: {found.changes.size} changes that cost {found.cost()}, in {took}")
   if not rowmend.find_violations(found.repaired, dependencies).is_empty() {
     panic("a violation is left")
   }

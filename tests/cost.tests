@@ -24,6 +24,14 @@ test "a correction can overturn a group that had no violation of its own" {
     == ["0 county S", "1 county S", "2 town Ayr"]
 }
 
+test "a row that two groups pull apart can bring one of them round to the other's value" {
+  rows: List<Text> = ["p1*2 e1*20 Ann*2", "p1*20 e2*20 Bob*1", "p2*20 e2*20 Cy*20"]
+
+  // This costs 3. Row 0 isn't named Cy, since no row with its phone had that name in the input.
+  expect changed(sample("phone email name", rows), "phone > name, email > name")
+    == ["0 name ?", "1 name Cy"]
+}
+
 test "a dependency that is declared twice counts once" {
   input = sample("zip town county", ["1*50 Ayr*50 N", "1*50 Rye S*50"])
   expect changed(input, "{chain}, town town > county") == ["0 county S", "1 town Ayr"]
