@@ -5,7 +5,7 @@
 - **What if the evidence is tied?** The earliest row's value wins, and the change is flagged as a tie. Making both sides unknown would avoid the guess, at twice the cost.
 - **What does "connected to a violation" mean?** Two rows are linked if a dependency compares them: they have the same known values in its `from` columns, and both know its `to` column. A row is connected if a chain of links leads to a row that breaks a dependency.
 - **What supports a value?** Only a declared dependency, read from left to right. A row that leaves its postal code's group gets an unknown code, even if its town appears with just one other code, unless something is declared to determine the code.
-- **May an unknown hide a contradiction?** With zip -> town and town -> county, two rows with one zip and two counties obey both rules once a town is blanked, though no town could ever be filled in. The search doesn't count that as a way out unless locks leave no other. It changes the zip or the county, even if that costs more.
+- **May an unknown hide a contradiction?** With zip -> town and town -> county, two rows with one zip and two counties obey both rules once a town is blanked, though no town could ever be filled in. The search doesn't choose that unless locks leave no other way. It changes the zip or the county, even if that costs more. But this isn't promised of the result: a cell whose value fits nowhere stays unknown, and a change that an unknown has made needless is put back, so about 2% of repairs of small random tables end with unknowns that no values could fill.
 
 ## Rules that must always hold
 1. In my repaired table, no two rows with known values break a dependency that I declared.

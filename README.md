@@ -54,7 +54,7 @@ All three fail with `InvalidInput` for a repeated column name, a row of the wron
 A change's `evidence` names the dependency, the key, the value that stands, a `witness` row that has it, and how many rows `support` it. `is_tie` marks a change that lost a tied vote, or where another cell of the row would have done as well.
 
 ## How it works
-Rows with the same key form a group, which votes on its value by what each row would pay to lose (core/vote.stet). Each losing row finds its cheapest way to agree or to leave, counting the changes that this forces under other dependencies (core/plans.stet). A group's value is overturned wherever that lowers the total (core/appeals.stet). Last, the cells that were given up are filled from the rows that support them (core/board.stet).
+Rows with the same key form a group, which votes on its value by what each row would pay to lose (core/vote.stet). Each losing row finds its cheapest way to agree or to leave, counting the changes that this forces under other dependencies (core/plans.stet). A group's value is overturned wherever that lowers the total (core/appeals.stet), and for the dearest rows, up to four groups are overturned together (core/joint_appeals.stet). Last, the cells that were given up are filled from the rows that support them (core/board.stet).
 
 A million rows of six columns, under five dependencies and with 2% of the cells wrong, take about 3.5 seconds. Random cells, where nearly every row has to change, take about 0.3 ms a row with four columns, and 1 ms with thirty (test/large.stet).
 

@@ -4,8 +4,10 @@
 // An appeal gives one group another value, and plans again for every row that reads that verdict.
 // It stands only if those rows' total score goes down, so appeals can't go round in circles.
 
+part joint_appeals
+
 import ./grid { Grid, Value }
-import ./plans { Plan, Score }
+import ./plans { Objection, Plan, Score }
 import ./vote { Verdict }
 
 // How hard to look for a cheap repair. The dependencies hold in the result whatever this says.
@@ -19,6 +21,11 @@ pub data Effort {
   // Once appeals have compared this many sets of cells for one row, its groups get no more of them.
   // This keeps the time in proportion to the rows, even if nearly every cell is wrong.
   appeal_tries_per_row: Size = 1_000,
+  // How many sets of cells joint appeals may compare in the whole table. They change the values of
+  // several groups at once, and start from the dearest rows.
+  joint_tries: Size = 100_000,
+  // Joint appeals leave out groups with more rows than this, which would use up all their tries.
+  joint_group_size: Size = 200,
 }
 
 pub type Settlement {
@@ -34,6 +41,8 @@ pub type Settlement {
   tries: List<Size>,
   // The groups to hear in the next round.
   due: Set<Size> = Set(),
+  // How much of `effort.joint_tries` is spent.
+  joint_tries: Size = 0,
 }
 
 pub fn settle(grid: Grid, effort: Effort) -> Settlement {
@@ -48,7 +57,7 @@ pub fn settle(grid: Grid, effort: Effort) -> Settlement {
   for row in 0..grid.height { settlement.adopt(row, settlement.plan_for(row)) }
 
   for _ in 0..effort.rounds {
-    if settlement.due.is_empty() { break }
+    if settlement.due.is_empty() and not settlement.hear_dear_rows() { break }
     for group in replace(edit settlement.due, Set()) { settlement.hear(group) }
   }
 
@@ -77,12 +86,34 @@ fn Settlement.adopt(edit self, row: Size, take plan: Plan) {
 fn Settlement.hear(edit self, group: Size) {
   if @verdicts[group].is_final { return }
 
-  var rows = copy @grid.groups[group].members
-  if @visitors.get(group) is some(visitors) { rows.append(visitors.keys()) }
+  rows = @readers(group)
   for rival in @rivals(group, rows).first_items(@effort.rivals_per_group) {
-    if rows.any(row => @tries[row] >= @effort.appeal_tries_per_row) { return }
+    if @is_out_of_tries(rows) { return }
     if @appeal(group, rival, rows) { return }
   }
+}
+
+// The rows whose plans may depend on a group's verdict.
+fn Settlement.readers(self, group: Size) -> List<Size> {
+  var rows = copy @grid.groups[group].members
+  if @visitors.get(group) is some(visitors) { rows.append(visitors.keys()) }
+  rows
+}
+
+fn Settlement.is_out_of_tries(self, rows: [Size]) -> Bool {
+  rows.any(row => @tries[row] >= @effort.appeal_tries_per_row)
+}
+
+// The least that another verdict would cost the members that now pay nothing.
+fn Settlement.sure_loss(self, group: Size) -> Int {
+  heard = @grid.groups[group]
+  var total = 0
+  for member in heard.members {
+    if not @plans[member].freed.is_empty() { continue }
+    total += @grid.cost_of_losing(heard, member) else panic("a locked member's group is final")
+  }
+
+  total
 }
 
 // Returns the values that are worth an appeal, the most promising first. The rows that ask for a
@@ -97,14 +128,8 @@ fn Settlement.rivals(self, group: Size, rows: [Size]) -> List<Value?> {
     }
   }
 
-  heard = @grid.groups[group]
-  var sure_loss = 0
-  for member in heard.members {
-    if not @plans[member].freed.is_empty() { continue }
-    sure_loss += @grid.cost_of_losing(heard, member) else panic("a locked member's group is final")
-  }
-
-  hopes.retain((_, hope) => hope >= sure_loss)
+  sure_loss = @sure_loss(group)
+  hopes.retain((value, hope) => hope >= sure_loss and @may_settle_on(group, value))
   hopes.keys().sorted_by(value => -hopes[value])
 }
 
@@ -129,4 +154,10 @@ fn Settlement.appeal(edit self, group: Size, rival: Value?, rows: [Size]) -> Boo
   @verdicts[group].tied.clear()
   for at, plan in take new_plans { @adopt(rows[at], plan) }
   true
+}
+
+// A group with no value has its members blank the cell. If they differ further down the chain, that
+// would hide their contradiction and not mend it.
+fn Settlement.may_settle_on(self, group: Size, value: Value?) -> Bool {
+  value is not none or not @grid.splits_further_on(@grid.groups[group])
 }

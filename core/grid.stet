@@ -126,3 +126,15 @@ pub fn Grid.connected_rows(self) -> List<Bool> {
 
   List.filled_by(@height, row => has_violation[linked.find(row)])
 }
+
+// Whether the members that would rather give up the `to` cell than leave the group differ in a
+// column that it helps to determine.
+pub fn Grid.splits_further_on(self, group: Group) -> Bool {
+  to = @rules[group.rule].to
+  staying = group.members.filter(member => @weight(member, to) == @cost_of_losing(group, member))
+  @rules.any(next => {
+    if not next.from.has(to) { return false }
+    values = staying.filter_map(member => @row(member)[next.to])
+    values.any(value => value != values[0])
+  })
+}

@@ -32,6 +32,20 @@ test "a row that two groups pull apart can bring one of them round to the other'
     == ["0 name ?", "1 name Cy"]
 }
 
+test "two groups give way together if neither would gain alone" {
+  // Both groups' votes go to Ann, since Bob's rows could leave either one for 4.
+  input = sample("phone email name", ["p1*9 e1*9 Ann*5", "p1*2 e1*2 Bob*9", "p1*2 e1*2 Bob*9"])
+  dependencies = "phone > name, email > name"
+  expect changed(input, dependencies, Effort { joint_tries: 0 }).size == 4
+  expect changed(input, dependencies, Effort { joint_group_size: 2 }).size == 4
+  expect changed(input, dependencies) == ["0 name Bob"]
+}
+
+test "a contradiction isn't hidden by blanking the middle of a chain" {
+  input = sample("zip town county", ["1*9 Ayr N*9", "1*9 Ayr S*9"])
+  expect changed(input, chain) == ["1 county N"]
+}
+
 test "a dependency that is declared twice counts once" {
   input = sample("zip town county", ["1*50 Ayr*50 N", "1*50 Rye S*50"])
   expect changed(input, "{chain}, town town > county") == ["0 county S", "1 town Ayr"]

@@ -1,0 +1,83 @@
+// Changes several verdicts at once, where no one of them would lower the cost by itself. Without
+// this, a trusted cell can be lost to spare two or three cheap ones.
+
+part of appeals
+
+// The work grows as a power of this. On small random tables, a fifth group hardly ever helps.
+const groups_per_joint_appeal = 4
+
+// A joint appeal that hasn't paid off yet.
+type Joint {
+  // The rows whose objections it may take up next.
+  rows: Set<Size>,
+  overturned: List<Size> = [],
+  // How much the total cost has risen.
+  rise: Int = 0,
+  // What those rows paid at the start, less the losses that are sure by now.
+  hope: Int,
+}
+
+// Returns whether any row's appeal stood.
+fn Settlement.hear_dear_rows(edit self) -> Bool {
+  paying = List.filled_by(@plans.size, row => row).filter(row => @plans[row].score.cost > 0)
+  var has_won = false
+  for row in paying.sorted_by(each => -@plans[each].score.cost) {
+    if @joint_tries >= @effort.joint_tries { break }
+    joint = Joint { rows: Set.of([row]), hope: @plans[row].score.cost }
+    if @appeal_jointly(joint, groups_per_joint_appeal) { has_won = true }
+  }
+
+  has_won
+}
+
+// Grants each objection in turn, and then those that this raises, until the total cost has gone
+// down. If it never does, every verdict is put back.
+fn Settlement.appeal_jointly(edit self, joint: Joint, groups_left: Size) -> Bool {
+  decreases groups_left
+
+  if groups_left == 0 { return false }
+
+  for objection in Set.of(joint.rows.keys().flat_map(row => @plans[row].objections)) {
+    Objection { group, wanted } = objection
+    if @joint_tries >= @effort.joint_tries { break }
+    if @verdicts[group].is_final or joint.overturned.has(group) { continue }
+    if @grid.groups[group].members.size > @effort.joint_group_size { continue }
+    if not @may_settle_on(group, wanted) { continue }
+
+    rows = @readers(group)
+    @joint_tries += rows.size
+    newly_at_stake = rows.sum(row => if joint.rows.has(row) { 0 } else { @plans[row].score.cost })
+    hope = joint.hope + newly_at_stake - @sure_loss(group)
+    if hope <= 0 or @is_out_of_tries(rows) { continue }
+
+    standing = @verdicts[group].value
+    rise = joint.rise + @overturn(group, wanted)
+    overturned = [group] + joint.overturned[..]
+    next = Joint { rows: Set.of(rows).union(joint.rows), overturned, rise, hope }
+
+    // allow(deep-input): it's no deeper than `groups_per_joint_appeal`.
+    if rise < 0 or @appeal_jointly(next, groups_left - 1) {
+      @verdicts[group].tied.clear()
+      return true
+    }
+
+    _ = @overturn(group, standing)
+  }
+
+  false
+}
+
+// Gives a group a value whatever that costs, and returns how much the total rose.
+fn Settlement.overturn(edit self, group: Size, value: Value?) -> Int {
+  @verdicts[group].value = value
+  var rise = 0
+  for row in @readers(group) {
+    plan = @plan_for(row)
+    @tries[row] += plan.tries
+    @joint_tries += plan.tries
+    rise += plan.score.cost - @plans[row].score.cost
+    @adopt(row, plan)
+  }
+
+  rise
+}
