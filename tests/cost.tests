@@ -1,7 +1,9 @@
 // Checks that repairs are cheap, by cases whose best repair is plain and by trying every repair.
 
+import random
 import rowmend { Dependency, Effort, Table }
 import ../core/samples { declare, sample }
+import ./cheapest
 import ./model { Case }
 
 const chain = "zip > town, town > county"
@@ -110,4 +112,61 @@ test "with overlapping dependencies, repairs are close to the cheapest" {
   // Part of the gap is by design: the least cost may come from blanking the middle of a chain.
   expect total * 100 <= total_least * 115
   expect best_possible * 100 >= broken * 85
+}
+
+test "the model finds the cheapest repair, and doesn't blank the middle of a chain" {
+  rows: List<Text> = ["p1*2 e1*20 Ann*2", "p1*20 e2*20 Bob*1", "p2*20 e2*20 Cy*20"]
+  dependencies = declare("phone > name, email > name")
+  expect cheapest.cost_of(Case { input: sample("phone email name", rows), dependencies }, 99) == 3
+
+  input = sample("zip town county", ["1*9 Ayr N*8", "1*9 Ayr S*7"])
+  expect cheapest.cost_of(Case { input, dependencies: declare(chain) }, 99) == 7
+}
+
+// Gives a random table weights that are far apart, so that a wrong choice shows.
+fn steep_case(seed: u64) -> Case {
+  var case = model.random_case(seed, max_rows: 5, max_columns: 4), rng = random.new(seed)
+  for edit cells in case.input.rows {
+    for edit cell in cells {
+      if cell.trust is not :locked { cell.trust = :weight([u32(1), 2, 20, 20, 400][rng.below(5)]) }
+    }
+  }
+
+  case
+}
+
+test "no repair costs over twice the cheapest, but for a few that are known" {
+  set_time_limit(120s)
+  var dear = List<Text>()
+  for seed in 0..5_000 {
+    case = steep_case(u64(seed))
+    if not model.locked_clashes(case.input, case.dependencies).is_empty() { continue }
+    cost = rowmend.repair(case.input, case.dependencies).cost()
+    least = cheapest.cost_of(case, cost)
+    if cost > 2 * least { dear.push("seed {seed} costs {cost}, not {least}") }
+  }
+
+  // The search is a heuristic. The first of these runs out of `appeal_tries_per_row`, and no appeal
+  // leads out of the others. Strike one when the search improves, but treat a new one as a bug.
+  expect dear
+    == ["seed 1601 costs 404, not 43", "seed 2272 costs 24, not 6", "seed 4368 costs 23, not 7"]
+}
+
+test "three rows that two dependencies pull apart get the cheapest repair, whatever their weights" {
+  set_time_limit(120s)
+  var case = Case {
+    input: sample("phone email name", ["p1 e1 Ann", "p1 e2 Bob", "p2 e2 Cy"]),
+    dependencies: declare("phone > name, email > name"),
+  }
+
+  // Each of the seven cells that could help takes each of three weights.
+  spots = [(0, 0), (0, 2), (1, 0), (1, 1), (1, 2), (2, 1), (2, 2)]
+  for choice in 0..3.pow(spots.size) {
+    for at, (row, column) in spots {
+      case.input.rows[row][column].trust = :weight([u32(1), 3, 20][choice / 3.pow(at) % 3])
+    }
+
+    cost = rowmend.repair(case.input, case.dependencies).cost()
+    expect cost == cheapest.cost_of(case, cost)
+  }
 }
