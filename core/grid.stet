@@ -1,89 +1,91 @@
 // The input in the form that the search uses: values as numbers, and rows sorted into groups.
 
+part grouping, numbering
+
 import graph
-import ./tables { Rule, Table, Trust }
-
-// A value is numbered by the first row that has it in its column. So a number always stands for a
-// text that the column really holds.
-pub type Value = Size
-
-// The rows that one rule compares: they have the same known key, and know the `to` column.
-pub data Group {
-  rule: Size,
-  members: List<Size> = [],
-  // The members whose cells for the rule are all locked.
-  locked_members: List<Size> = [],
-}
+import ./promises { value_at }
+import ./sheet { Sheet }
+import ./tables { Cell, Rule, Table, Trust }
 
 pub type Grid {
+  pub readonly input: ProofOnly<Table>,
   pub readonly height: Size,
   pub readonly width: Size,
   pub readonly rules: List<Rule>,
-  pub readonly groups: List<Group> = [],
-  // These two have an item for each cell, a row at a time.
-  values: List<Value?> = [],
-  trusts: List<Trust> = [],
-  // These two have an item for each rule.
-  groups_by_key: List<Map<List<Value>, Size>> = [],
-  groups_by_row: List<List<Size?>> = [],
+  pub readonly groups: List<Group>,
+  pub readonly values: Sheet<Value?>,
+  trusts: Sheet<Trust>,
+  // One for each rule.
+  groupings: List<Grouping>,
 }
+  claim @height == @input.rows.size and @width == @input.columns.size
+  claim @values.width == @width and @values.rows.size == @height
+  claim every row, values in @values.rows { stands_for(@input, values, @input.rows[row]) }
+  claim @trusts.rows == @input.rows.map(cells => cells.map(cell => cell.trust))
+  claim @groupings.size == @rules.size
+  claim every index, grouping in @groupings {
+    is_grouped(@input, @values.rows, @groups, index, @rules[index], grouping.by_row)
+  }
+  claim every id, group in @groups {
+    group.rule < @rules.size and lists_own_rows(group, id, @groupings[group.rule].by_row)
+  }
 
 pub fn Grid.new(input: Table, rules: [Rule]) -> Grid {
-  var grid = Grid { height: input.rows.size, width: input.columns.size, rules: copy rules }
-  var numbers = List.filled(grid.width, Map<Text, Value>())
-  for row, cells in input.rows {
-    for column, cell in cells {
-      grid.values.push(cell.value.map(text => numbers[column].get_or_insert(text, row)))
-      grid.trusts.push(cell.trust)
+  proved require every cells in input.rows { cells.size == input.columns.size }
+  claim result.input == input and result.rules == rules
+
+  values = number_cells(input)
+  var groups = List<Group>(), groupings = List<Grouping>()
+  for index, rule in rules {
+    invariant groupings.size == index
+
+    invariant every id, group in groups {
+      group.rule < index and lists_own_rows(group, id, groupings[group.rule].by_row)
     }
+
+    groupings.push(add_groups(edit groups, input, values, index, rule))
   }
 
-  for rule in 0..rules.size { grid.add_groups(input, rule) }
-  grid
-}
-
-fn Grid.add_groups(edit self, input: Table, rule: Size) {
-  var by_key = Map<List<Value>, Size>(), by_row = List<Size?>.filled(@height, none)
-  for row in 0..@height {
-    (key, _) = key_and_value(@rules[rule], @row(row)) else continue
-    group = by_key.get_or_insert(key, @groups.size)
-    if group == @groups.size { @groups.push(Group { rule }) }
-    @groups[group].members.push(row)
-    if @rules[rule].is_locked_in(input.rows[row]) { @groups[group].locked_members.push(row) }
-    by_row[row] = group
+  Grid {
+    input: proof_only(input),
+    height: input.rows.size,
+    width: input.columns.size,
+    rules: copy rules,
+    groups,
+    values,
+    trusts: trusts_in(input),
+    groupings,
   }
-
-  @groups_by_key.push(by_key)
-  @groups_by_row.push(by_row)
 }
 
-// Returns a row's values in a rule's `from` columns, or none if any of them is unknown.
-pub fn key_of(rule: Rule, values: [Value?]) -> List<Value>? {
-  var key = List<Value>()
-  for column in rule.from { key.push(try values[column]) }
-  key
+fn trusts_in(input: Table) -> Sheet<Trust> {
+  claim result.rows == input.rows.map(cells => cells.map(cell => cell.trust))
+
+  var trusts = Sheet<Trust>.new(input.columns.size)
+  for cells in input.rows { trusts.push(cells.map(cell => cell.trust)) }
+  trusts
 }
 
-// Returns what a rule compares in a row, or none if any of that is unknown.
-pub fn key_and_value(rule: Rule, values: [Value?]) -> (List<Value>, Value)? {
-  value = try values[rule.to]
-  (try key_of(rule, values), value)
-}
-
-pub fn Grid.row(self, row: Size) -> [Value?] { @values[row * @width..(row + 1) * @width] }
+pub fn Grid.row(self, row: Size) -> [Value?] { @values.row(row) }
 
 // What it costs to change a cell, or none if it's locked.
 pub fn Grid.weight(self, row: Size, column: Size) -> Int? {
-  match @trusts[row * @width + column] {
+  claim row < @height and column < @input.rows[row].size
+  claim match @input.rows[row][column].trust {
+    :weight(weight) => result == weight
+    :locked => result is none
+  }
+
+  match @trusts.row(row)[column] {
     :weight(weight) => Int(weight)
     :locked => none
   }
 }
 
-pub fn Grid.group_of(self, row: Size, rule: Size) -> Size? { @groups_by_row[rule][row] }
+pub fn Grid.group_of(self, row: Size, rule: Size) -> Size? { @groupings[rule].by_row[row] }
 
 pub fn Grid.group_with_key(self, rule: Size, key: List<Value>) -> Size? {
-  @groups_by_key[rule].get(key)
+  @groupings[rule].by_key.get(key)
 }
 
 // A member's value in the column that its group has to agree on.

@@ -20,6 +20,7 @@ pub data Repair {
 pub fn Repair.cost(self) -> Int { @changes.sum(change => change.cost) }
 
 pub fn solve(input: Table, rules: [Rule], effort: Effort) -> Repair {
+  proved require every cells in input.rows { cells.size == input.columns.size }
   claim keeps_locked_cells(input, result.repaired)
   claim invents_nothing(input, result.repaired)
 
@@ -28,6 +29,8 @@ pub fn solve(input: Table, rules: [Rule], effort: Effort) -> Repair {
 }
 
 fn propose(input: Table, rules: [Rule], effort: Effort) -> (List<Edit>, List<Change>) {
+  proved require every cells in input.rows { cells.size == input.columns.size }
+
   grid = Grid.new(input, distinct(rules))
   settlement = appeals.settle(grid, effort)
 
