@@ -3,7 +3,7 @@
 part grouping, numbering
 
 import graph
-import ./promises { value_at }
+import ./promises { is_locked_at, value_at }
 import ./sheet { Sheet }
 import ./tables { Cell, Rule, Table, Trust }
 
@@ -82,7 +82,23 @@ pub fn Grid.weight(self, row: Size, column: Size) -> Int? {
   }
 }
 
-pub fn Grid.group_of(self, row: Size, rule: Size) -> Size? { @groupings[rule].by_row[row] }
+pub spec fn Grid.group_at(self, row: Int, rule: Int) -> Size? {
+  if 0 <= rule < @rules.size and 0 <= row < @height { @groupings[rule].by_row[row] } else { none }
+}
+
+pub spec fn Grid.number(self, row: Int, column: Int) -> Value? {
+  if 0 <= row < @height { number_at(@values.rows[row], column) } else { none }
+}
+
+pub spec fn Grid.may_change(self, row: Int, column: Int) -> Bool {
+  0 <= row < @height and 0 <= column < @width and not is_locked_at(@input.rows[row], column)
+}
+
+pub fn Grid.group_of(self, row: Size, rule: Size) -> Size? {
+  claim row < @height and result == @group_at(row, rule)
+
+  @groupings[rule].by_row[row]
+}
 
 pub fn Grid.group_with_key(self, rule: Size, key: List<Value>) -> Size? {
   @groupings[rule].by_key.get(key)

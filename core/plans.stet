@@ -5,6 +5,8 @@
 // changes, and leaving a group is often cheaper than agreeing with it.
 
 import ./grid { Grid, Value, key_of }
+import ./promises { is_locked_at }
+import ./soundness { agrees_with_all, frees_any, gives_way, is_enough, is_sound_plan, may_free }
 import ./tables { Rule }
 import ./vote { Verdict }
 
@@ -40,6 +42,8 @@ pub data Plan {
 
 // After `max_tries` sets of cells, the search stops looking for the best plan and takes a good one.
 pub fn plan_row(grid: Grid, verdicts: [Verdict], row: Size, max_tries: Size) -> Plan {
+  claim is_sound_plan(grid, verdicts, row, result.freed)
+
   if follows_verdicts(grid, verdicts, row) { return Plan {} }
 
   var search = Search { grid, verdicts, row }
@@ -48,6 +52,8 @@ pub fn plan_row(grid: Grid, verdicts: [Verdict], row: Size, max_tries: Size) -> 
 }
 
 fn follows_verdicts(grid: Grid, verdicts: [Verdict], row: Size) -> Bool {
+  claim result == agrees_with_all(grid, verdicts, row)
+
   for index, rule in grid.rules {
     group = grid.group_of(row, index) else continue
     if verdicts[group].value != grid.row(row)[rule.to] { return false }
@@ -68,15 +74,26 @@ type Culprit { column: Size, weight: Int }
 
 type Outcome = fits(Score) | clashes(List<Culprit>)
 
+spec fn Search.is_finished(self) -> Bool {
+  is_enough(@grid, @verdicts, @row, @plan.freed) and may_free(@grid, @row, @plan.freed)
+}
+
 fn Attempt.freeing(take self, culprit: Culprit) -> Attempt {
+  claim every column in result.freed { column == culprit.column or (old @freed).has(column) }
+
   Attempt { cost: @cost + culprit.weight, freed: (@freed + [culprit.column]).sorted() }
 }
 
 // Tries sets of cells, cheapest first. Each clash leads to one larger set for each of its culprits.
 fn Search.run(edit self, max_tries: Size) {
+  claim @is_finished()
+
   var queue = Heap.of([Attempt {}], (a, b) => a < b), seen = Set<List<Size>>()
   var best: Score? = none, last = Attempt {}
   for _ in 0..max_tries {
+    invariant every attempt in queue.items() { may_free(@grid, @row, attempt.freed) }
+    invariant best is none or @is_finished()
+
     last = queue.pop((a, b) => a < b) else break
     if best is some(score) and last.cost > score.cost { break }
     match @follow(last) {
@@ -100,8 +117,13 @@ fn Search.run(edit self, max_tries: Size) {
 
 // Each pass frees a cell that was still kept, so this ends within the width of the row.
 fn Search.finish_greedily(edit self, take start: Attempt) {
+  proved require may_free(@grid, @row, start.freed)
+  claim @is_finished()
+
   var attempt = start
   loop {
+    invariant may_free(@grid, @row, attempt.freed)
+
     match @follow(attempt) {
       :fits(score) => return @adopt(attempt, score)
       :clashes(culprits) => {
@@ -134,16 +156,38 @@ type Draft {
 // The group that dictated a new value, and the kept cells that the value was derived from.
 type Origin { group: Size, kept: List<Size> }
 
+spec fn Draft.keeps_the_rest(self, grid: Grid, row: Size, freed: [Size]) -> Bool {
+  (every column, _ in @origins { freed.has(column) }) and every column, value in @values {
+    freed.has(column) or (row < grid.height and value == grid.number(row, column))
+  }
+}
+
 // Fills the freed cells from the verdicts, until none is left to fill or a verdict is contradicted.
 fn Search.follow(edit self, attempt: Attempt) -> Outcome {
+  claim @plan.freed == old @plan.freed
+  claim match result {
+    :fits(_) => is_enough(@grid, @verdicts, @row, attempt.freed)
+    :clashes(found) => every culprit in found { @grid.may_change(@row, culprit.column) }
+  }
+
   @plan.tries += 1
   var draft = Draft { values: copy @grid.row(@row) }
-  for column in attempt.freed { draft.values[column] = none }
+  for column in attempt.freed {
+    invariant draft.keeps_the_rest(@grid, @row, attempt.freed)
+
+    draft.values[column] = none
+  }
 
   var has_news = true
   while has_news {
+    invariant draft.keeps_the_rest(@grid, @row, attempt.freed)
+    invariant has_news or is_enough(@grid, @verdicts, @row, attempt.freed)
+
     has_news = false
     for index, rule in @grid.rules {
+      invariant draft.keeps_the_rest(@grid, @row, attempt.freed)
+      invariant every done in 0..index { gives_way(@grid, @verdicts, @row, attempt.freed, done) }
+
       group = @group_for(index, attempt, draft) else continue
       if draft.values[rule.to] is some(value) {
         if @verdicts[group].value == value { continue }
@@ -174,6 +218,10 @@ fn Search.follow(edit self, attempt: Attempt) -> Outcome {
 
 // Returns the group that has the draft's key for a rule.
 fn Search.group_for(edit self, index: Size, attempt: Attempt, draft: Draft) -> Size? {
+  claim if not frees_any(@grid.rules[index], attempt.freed) {
+    result == @grid.group_at(@row, index)
+  }
+
   rule = @grid.rules[index]
   if not rule.from.any(column => attempt.freed.has(column)) { return @grid.group_of(@row, index) }
 
@@ -201,11 +249,21 @@ fn Search.dictated_by(edit self, group: Size) -> Value? {
 
 // The `to` cell comes first, so that the greedy finish would rather correct a row than move it.
 fn Search.culprits(self, rule: Rule, draft: Draft) -> List<Culprit> {
+  claim every culprit in result { @grid.may_change(@row, culprit.column) }
+  claim if result.is_empty() {
+    every column in [rule.to] + rule.from {
+      draft.origins.has(column)
+        or (@row < @grid.height and is_locked_at(@grid.input.rows[@row], column))
+    }
+  }
+
   draft.kept_cells_behind([rule.to] + rule.from)
     .filter_map(column => Culprit { column, weight: try @grid.weight(@row, column) })
 }
 
 fn Draft.kept_cells_behind(self, columns: [Size]) -> List<Size> {
+  claim every column in columns { @origins.has(column) or result.has(column) }
+
   var kept = List<Size>()
   for column in columns {
     match @origins.get(column) {
