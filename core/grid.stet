@@ -1,17 +1,18 @@
 // The input in the form that the search uses: values as numbers, and rows sorted into groups.
 
-part grouping, numbering
+part connections, grouping, numbering
 
-import graph
-import ./promises { is_locked_at, value_at }
+import ./promises { Links, are_linked, breaks, is_locked_at, is_within, value_at }
 import ./sheet { Sheet }
-import ./tables { Cell, Rule, Table, Trust }
+import ./tables { Cell, Dependency, Rule, Table, Trust }
 
 pub type Grid {
   pub readonly input: ProofOnly<Table>,
   pub readonly height: Size,
   pub readonly width: Size,
   pub readonly rules: List<Rule>,
+  // The caller's dependencies, of which the rules may leave some out.
+  pub readonly dependencies: ProofOnly<List<Dependency>>,
   pub readonly groups: List<Group>,
   pub readonly values: Sheet<Value?>,
   trusts: Sheet<Trust>,
@@ -22,6 +23,9 @@ pub type Grid {
   claim @values.width == @width and @values.rows.size == @height
   claim every row, values in @values.rows { stands_for(@input, values, @input.rows[row]) }
   claim @trusts.rows == @input.rows.map(cells => cells.map(cell => cell.trust))
+  claim every rule in @rules {
+    rule.is_resolved_in(@input.columns) and @dependencies.has(rule.declared)
+  }
   claim @groupings.size == @rules.size
   claim every index, grouping in @groupings {
     is_grouped(@input, @values.rows, @groups, index, @rules[index], grouping.by_row)
@@ -30,10 +34,12 @@ pub type Grid {
     group.rule < @rules.size and lists_own_rows(group, id, @groupings[group.rule].by_row)
   }
 
-pub fn Grid.new(input: Table, rules: [Rule]) -> Grid {
+pub fn Grid.new(input: Table, all_rules: [Rule]) -> Grid {
   proved require every cells in input.rows { cells.size == input.columns.size }
-  claim result.input == input and result.rules == rules
+  proved require every rule in all_rules { rule.is_resolved_in(input.columns) }
+  claim result.input == input and result.dependencies == all_rules.map(rule => rule.declared)
 
+  rules = distinct(all_rules)
   values = number_cells(input)
   var groups = List<Group>(), groupings = List<Grouping>()
   for index, rule in rules {
@@ -50,12 +56,24 @@ pub fn Grid.new(input: Table, rules: [Rule]) -> Grid {
     input: proof_only(input),
     height: input.rows.size,
     width: input.columns.size,
-    rules: copy rules,
+    rules,
+    dependencies: proof_only(all_rules.map(rule => rule.declared)),
     groups,
     values,
     trusts: trusts_in(input),
     groupings,
   }
+}
+
+// Leaves out the rules that can't be broken, and the repeats. An appeal changes one verdict, so it
+// could never win against a rule that is there twice.
+fn distinct(rules: [Rule]) -> List<Rule> {
+  claim every rule in result { rules.has(rule) }
+
+  var seen = Set<(List<Size>, Size)>()
+  rules.filter(rule => {
+    not rule.from.has(rule.to) and seen.add((Set.of(rule.from).keys().sorted(), rule.to))
+  })
 }
 
 fn trusts_in(input: Table) -> Sheet<Trust> {
@@ -111,6 +129,13 @@ pub fn Grid.value_in(self, group: Group, member: Size) -> Value {
 
 // Returns the value that these members share, or none if they differ. There has to be one member.
 pub fn Grid.common_value(self, group: Group, members: [Size]) -> Value? {
+  spec to = @rules[group.rule].to
+  claim members.size > 0 and group.rule < @rules.size
+  claim match result {
+    some(value) => every member in members { @number(member, to) == value }
+    none => any member in members { @number(member, to) != @number(members[0], to) }
+  }
+
   first = @value_in(group, members[0])
   if members.all(member => @value_in(group, member) == first) { first } else { none }
 }
@@ -126,23 +151,6 @@ pub fn Grid.cost_of_losing(self, group: Group, member: Size) -> Int? {
   }
 
   least
-}
-
-// For each row, whether a chain of shared groups leads from it to a group that disagrees.
-pub fn Grid.connected_rows(self) -> List<Bool> {
-  var linked = graph.UnionFind.new()
-  for group in @groups {
-    for member in group.members[1..] { _ = linked.union(group.members[0], member) }
-  }
-
-  var has_violation = List.filled(@height, false)
-  for group in @groups {
-    if @common_value(group, group.members) is none {
-      has_violation[linked.find(group.members[0])] = true
-    }
-  }
-
-  List.filled_by(@height, row => has_violation[linked.find(row)])
 }
 
 // Whether the members that would rather give up the `to` cell than leave the group differ in a

@@ -183,3 +183,38 @@ pub spec fn reports_violations(
     dependencies.has(violation.dependency) and is_real(subject, violation, scope)
   }) and every dependency in dependencies { misses_no_pair(subject, dependency, violations, scope) }
 }
+
+// The rows have the same known key, and both know the `to` column.
+pub spec fn are_linked(columns: [Text], dependency: Dependency, a: [Cell], b: [Cell]) -> Bool {
+  value_at(a, position(columns, dependency.to)) is not none
+    and value_at(b, position(columns, dependency.to)) is not none
+    and every name in dependency.from {
+      value_at(a, position(columns, name)) is not none
+        and value_at(a, position(columns, name)) == value_at(b, position(columns, name))
+    }
+}
+
+pub spec data Links { count: Int }
+
+// A chain of at most this many links leads from the row to one that breaks a dependency.
+pub spec fn is_within(
+  subject: Table,
+  dependencies: [Dependency],
+  cells: [Cell],
+  links: Int,
+) -> Bool {
+  decreases max(links, 0)
+
+  any dependency in dependencies {
+    any other in subject.rows {
+      breaks(subject.columns, dependency, cells, other)
+        or (links > 0
+          and are_linked(subject.columns, dependency, cells, other)
+          and is_within(subject, dependencies, other, links - 1))
+    }
+  }
+}
+
+pub spec fn is_connected(subject: Table, dependencies: [Dependency], cells: [Cell]) -> Bool {
+  any links: Links { is_within(subject, dependencies, cells, links.count) }
+}

@@ -21,6 +21,7 @@ pub fn Repair.cost(self) -> Int { @changes.sum(change => change.cost) }
 
 pub fn solve(input: Table, rules: [Rule], effort: Effort) -> Repair {
   proved require every cells in input.rows { cells.size == input.columns.size }
+  proved require every rule in rules { rule.is_resolved_in(input.columns) }
   claim keeps_locked_cells(input, result.repaired)
   claim invents_nothing(input, result.repaired)
 
@@ -30,8 +31,9 @@ pub fn solve(input: Table, rules: [Rule], effort: Effort) -> Repair {
 
 fn propose(input: Table, rules: [Rule], effort: Effort) -> (List<Edit>, List<Change>) {
   proved require every cells in input.rows { cells.size == input.columns.size }
+  proved require every rule in rules { rule.is_resolved_in(input.columns) }
 
-  grid = Grid.new(input, distinct(rules))
+  grid = Grid.new(input, rules)
   settlement = appeals.settle(grid, effort)
 
   var freed = List<Place>()
@@ -58,15 +60,6 @@ fn propose(input: Table, rules: [Rule], effort: Effort) -> (List<Edit>, List<Cha
   })
 
   (proposed, changes)
-}
-
-// Leaves out the rules that can't be broken, and the repeats. An appeal changes one verdict, so it
-// could never win against a rule that is there twice.
-fn distinct(rules: [Rule]) -> List<Rule> {
-  var seen = Set<(List<Size>, Size)>()
-  rules.filter(rule => {
-    not rule.from.has(rule.to) and seen.add((Set.of(rule.from).keys().sorted(), rule.to))
-  })
 }
 
 fn text_of(input: Table, column: Size, value: Value) -> Text {
