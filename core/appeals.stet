@@ -8,6 +8,7 @@ part joint_appeals
 
 import ./grid { Grid, Value }
 import ./plans { Objection, Plan, Score }
+import ./soundness { are_sound_verdicts, is_sound_plan }
 import ./vote { Verdict }
 
 // How hard to look for a cheap repair. The dependencies hold in the result whatever this says.
@@ -45,7 +46,21 @@ pub type Settlement {
   joint_tries: Size = 0,
 }
 
+spec fn Settlement.is_sound(self) -> Bool { @is_sound_but_for([]) }
+
+// A verdict has just changed, and these rows have yet to get their new plans.
+spec fn Settlement.is_sound_but_for(self, stale: [Size]) -> Bool {
+  are_sound_verdicts(@grid, @verdicts)
+    and @plans.size == @grid.height
+    and every row, plan in @plans {
+      stale.has(row) or is_sound_plan(@grid, @verdicts, row, plan.freed)
+    }
+}
+
 pub fn settle(grid: Grid, effort: Effort) -> Settlement {
+  claim are_sound_verdicts(grid, result.verdicts) and result.plans.size == grid.height
+  claim every row, plan in result.plans { is_sound_plan(grid, result.verdicts, row, plan.freed) }
+
   var settlement = Settlement {
     grid,
     effort,
@@ -54,9 +69,18 @@ pub fn settle(grid: Grid, effort: Effort) -> Settlement {
     tries: List.filled(grid.height, 0),
   }
 
-  for row in 0..grid.height { settlement.adopt(row, settlement.plan_for(row)) }
+  for row in 0..grid.height {
+    invariant settlement.plans.size == grid.height
+    invariant every done in 0..row {
+      is_sound_plan(grid, settlement.verdicts, done, settlement.plans[done].freed)
+    }
+
+    settlement.adopt(row, settlement.plan_for(row))
+  }
 
   for _ in 0..effort.rounds {
+    invariant settlement.is_sound()
+
     if settlement.due.is_empty() and not settlement.hear_dear_rows() { break }
     for group in replace(edit settlement.due, Set()) { settlement.hear(group) }
   }
@@ -69,6 +93,8 @@ fn Settlement.plan_for(self, row: Size) -> Plan {
 }
 
 fn Settlement.adopt(edit self, row: Size, take plan: Plan) {
+  claim row < old @plans.size and @plans == (old @plans).with_item_at(row, old plan)
+
   if plan == @plans[row] { return }
 
   for group in plan.visited {
@@ -84,6 +110,9 @@ fn Settlement.adopt(edit self, row: Size, take plan: Plan) {
 }
 
 fn Settlement.hear(edit self, group: Size) {
+  proved require @is_sound()
+  claim @is_sound()
+
   if @verdicts[group].is_final { return }
 
   rows = @readers(group)
@@ -95,6 +124,8 @@ fn Settlement.hear(edit self, group: Size) {
 
 // The rows whose plans may depend on a group's verdict.
 fn Settlement.readers(self, group: Size) -> List<Size> {
+  claim every member in @grid.groups[group].members { result.has(member) }
+
   var rows = copy @grid.groups[group].members
   if @visitors.get(group) is some(visitors) { rows.append(visitors.keys()) }
   rows
@@ -135,10 +166,19 @@ fn Settlement.rivals(self, group: Size, rows: [Size]) -> List<Value?> {
 
 // Tries a value for a group, and keeps it if the rows do better.
 fn Settlement.appeal(edit self, group: Size, rival: Value?, rows: [Size]) -> Bool {
+  proved require @is_sound() and group < @verdicts.size and not @verdicts[group].is_final
+  proved require every member in @grid.groups[group].members { rows.has(member) }
+  claim @is_sound() and not @verdicts[group].is_final
+
   standing = replace(edit @verdicts[group].value, rival)
   var before = Score {}, after = Score {}, new_plans = List<Plan>()
   for row in rows { before = before.plus(@plans[row].score) }
-  for row in rows {
+  for at, row in rows {
+    invariant new_plans.size == at
+    invariant every done, each in new_plans {
+      is_sound_plan(@grid, @verdicts, rows[done], each.freed)
+    }
+
     plan = @plan_for(row)
     @tries[row] += plan.tries
     after = after.plus(plan.score)
@@ -152,7 +192,14 @@ fn Settlement.appeal(edit self, group: Size, rival: Value?, rows: [Size]) -> Boo
 
   // The vote no longer decides this group, so it doesn't matter that it was tied.
   @verdicts[group].tied.clear()
-  for at, plan in take new_plans { @adopt(rows[at], plan) }
+  spec planned = new_plans
+  prove every at, each in planned { is_sound_plan(@grid, @verdicts, rows[at], each.freed) }
+  for at, plan in take new_plans {
+    invariant @is_sound_but_for(rows[at..])
+
+    @adopt(rows[at], plan)
+  }
+
   true
 }
 

@@ -55,7 +55,8 @@ spec fn is_placed(
 }
 
 spec fn lists_own_rows(group: Group, id: Size, by_row: [Size?]) -> Bool {
-  every member in group.members { member < by_row.size and by_row[member] == id }
+  (every member in group.members { member < by_row.size and by_row[member] == id })
+    and every member in group.locked_members { group.members.has(member) }
 }
 
 fn add_groups(

@@ -19,6 +19,9 @@ type Joint {
 
 // Returns whether any row's appeal stood.
 fn Settlement.hear_dear_rows(edit self) -> Bool {
+  proved require @is_sound()
+  claim @is_sound()
+
   paying = List.filled_by(@plans.size, row => row).filter(row => @plans[row].score.cost > 0)
   var has_won = false
   for row in paying.sorted_by(each => -@plans[each].score.cost) {
@@ -33,11 +36,18 @@ fn Settlement.hear_dear_rows(edit self) -> Bool {
 // Grants each objection in turn, and then those that this raises, until the total cost has gone
 // down. If it never does, every verdict is put back.
 fn Settlement.appeal_jointly(edit self, joint: Joint, groups_left: Size) -> Bool {
+  proved require @is_sound()
+  claim @is_sound()
+  claim every id, verdict in @verdicts { verdict.is_final == (old @verdicts)[id].is_final }
+  claim identical(@grid, old @grid)
   decreases groups_left
 
   if groups_left == 0 { return false }
 
   for objection in Set.of(joint.rows.keys().flat_map(row => @plans[row].objections)) {
+    invariant @is_sound() and identical(@grid, old @grid)
+    invariant every id, verdict in @verdicts { verdict.is_final == (old @verdicts)[id].is_final }
+
     Objection { group, wanted } = objection
     if @joint_tries >= @effort.joint_tries { break }
     if @verdicts[group].is_final or joint.overturned.has(group) { continue }
@@ -69,9 +79,16 @@ fn Settlement.appeal_jointly(edit self, joint: Joint, groups_left: Size) -> Bool
 
 // Gives a group a value whatever that costs, and returns how much the total rose.
 fn Settlement.overturn(edit self, group: Size, value: Value?) -> Int {
+  proved require @is_sound() and group < @verdicts.size and not @verdicts[group].is_final
+  claim @is_sound()
+  claim every id, verdict in @verdicts { verdict.is_final == (old @verdicts)[id].is_final }
+
   @verdicts[group].value = value
   var rise = 0
-  for row in @readers(group) {
+  rows = @readers(group)
+  for at, row in rows {
+    invariant @is_sound_but_for(rows[at..])
+
     plan = @plan_for(row)
     @tries[row] += plan.tries
     @joint_tries += plan.tries

@@ -49,3 +49,22 @@ pub spec fn is_sound_plan(grid: Grid, verdicts: [Verdict], row: Size, freed: [Si
     and may_free(grid, row, freed)
     and if agrees_with_all(grid, verdicts, row) { freed.is_empty() }
 }
+
+// A verdict never contradicts a locked member. In a group that isn't connected to a violation, it's
+// the value that every member has. Neither kind can be appealed.
+pub spec fn is_sound_verdict(grid: Grid, id: Size, verdict: Verdict) -> Bool {
+  if id >= grid.groups.size { return false }
+  group = grid.groups[id]
+  to = grid.rules[group.rule].to
+  (every member in group.locked_members {
+    verdict.is_final and (verdict.value is none or verdict.value == grid.number(member, to))
+  })
+    and (grid.is_connected_group(id) or every member in group.members {
+      verdict.is_final and verdict.value == grid.number(member, to)
+    })
+}
+
+pub spec fn are_sound_verdicts(grid: Grid, verdicts: [Verdict]) -> Bool {
+  verdicts.size == grid.groups.size
+    and every id, verdict in verdicts { is_sound_verdict(grid, id, verdict) }
+}

@@ -1,6 +1,7 @@
 // Chooses a first value for each group, by a vote among its members.
 
-import ./grid { Grid, Group, Value }
+import ./grid { Grid, Group, Value, disagreement_connects, member_connects }
+import ./soundness { are_sound_verdicts, is_sound_verdict }
 
 // What a group has settled on. A member may keep both its key and its value only if that value is
 // this one, so rows that follow the verdicts can't disagree with each other.
@@ -20,19 +21,35 @@ Tally is Ordered
 
 // Returns a verdict for each of the grid's groups.
 pub fn verdicts_for(grid: Grid) -> List<Verdict> {
+  claim are_sound_verdicts(grid, result)
+
   is_connected = grid.connected_rows()
-  grid.groups.map(group => {
-    if not group.locked_members.is_empty() {
-      return Verdict { value: grid.common_value(group, group.locked_members), is_final: true }
-    }
+  List.filled_by(grid.groups.size, id => verdict_for(grid, id, is_connected))
+}
 
-    if grid.common_value(group, group.members) is some(value) {
-      // Rows that aren't connected to a violation stay as they are, because their groups are final.
-      return Verdict { value, is_final: not is_connected[group.members[0]] }
-    }
+fn verdict_for(grid: Grid, id: Size, is_connected: [Bool]) -> Verdict {
+  proved require every row, is_marked in is_connected {
+    if is_marked { grid.is_connected(row) }
+  }
 
-    count_votes(grid, group)
-  })
+  claim is_sound_verdict(grid, id, result)
+
+  group = grid.groups[id]
+  common = grid.common_value(group, group.members)
+  prove if common is none { grid.is_connected_group(id) } by { disagreement_connects(grid, id) }
+  if not group.locked_members.is_empty() {
+    return Verdict { value: grid.common_value(group, group.locked_members), is_final: true }
+  }
+
+  if common is none { return count_votes(grid, group) }
+
+  // Rows that aren't connected to a violation stay as they are, because their groups are final.
+  is_final = not is_connected[group.members[0]]
+  prove if not is_final { grid.is_connected_group(id) } by {
+    member_connects(grid, id, group.members[0])
+  }
+
+  Verdict { value: common, is_final }
 }
 
 fn count_votes(grid: Grid, group: Group) -> Verdict {
