@@ -6,41 +6,105 @@
 // themselves. A cell only ever goes from unknown to known, so a row that backs a value goes on
 // backing it.
 
-import ./grid { Grid, Value, key_and_value, key_of }
+import ./grid { Grid, Value, is_compared, is_number, key_and_value, key_numbers, key_of, number_at }
+import ./ledger { Backing, Entry, Ledger }
+import ./sheet { Sheet }
+import ./tables { Rule }
 
 pub data Place { row: Size, column: Size }
-
-// The rows that have one key and one value under a rule.
-pub data Backing {
-  value: Value,
-  // One of the rows. If any had the value in the input, it's one of those.
-  witness: Size,
-  // How many of them had the value in the input.
-  support: Size = 0,
-}
 
 // A rule and a key, under which other rows contradict a cell's old value.
 pub data Grounds { rule: Size, key: List<Value>, backing: Backing }
 
-// Only locked rows can give a key a second value. Two are enough to contradict any row.
-type Sides { first: Backing, second: Backing? = none }
-
 pub type Board {
-  grid: read Grid,
-  values: List<Value?>,
-  // For each rule, what the rows with each key say.
-  sides: List<Map<List<Value>, Sides>>,
+  pub readonly grid: read Grid,
+  pub readonly freed: ProofOnly<List<Place>>,
+  pub readonly values: Sheet<Value?>,
+  // One for each rule.
+  ledgers: List<Ledger>,
   // The rule that supplied each new value.
   suppliers: Map<Place, Size> = Map(),
 }
+  claim is_drawn_from(@grid, @freed, @values.rows)
+  claim every rule in @grid.rules { is_obeyed(@grid, rule, @values.rows) }
+  claim @ledgers.size == @grid.rules.size
+  claim every index, ledger in @ledgers {
+    is_up_to_date(ledger, @grid, @grid.rules[index], @values.rows)
+  }
 
-// Without the freed cells, no two rows may disagree unless both are locked.
+// Only freed cells differ from the grid, and each known one has a number of its own column.
+spec fn is_drawn_from(grid: Grid, freed: [Place], rows: [List<Value?>]) -> Bool {
+  rows.size == grid.height and every row, values in rows {
+    values.size == grid.width and every column, value in values {
+      (value == grid.number(row, column) or is_among(freed, row, column))
+        and if value is some(number) { is_number(grid.input, column, number) }
+    }
+  }
+}
+
+pub spec fn is_among(places: [Place], row: Int, column: Int) -> Bool {
+  any place in places { place.row == row and place.column == column }
+}
+
+pub spec fn disagree(rule: Rule, a: [Value?], b: [Value?]) -> Bool {
+  is_compared(rule, a)
+    and is_compared(rule, b)
+    and key_numbers(rule, a) == key_numbers(rule, b)
+    and number_at(a, rule.to) != number_at(b, rule.to)
+}
+
+// No two rows disagree unless both are locked.
+pub spec fn is_obeyed(grid: Grid, rule: Rule, rows: [List<Value?>]) -> Bool {
+  rows.size == grid.height and every a, one in rows {
+    every other in rows {
+      rule.locks(grid.input.rows[a]) or not disagree(rule, one, other)
+    }
+  }
+}
+
+spec fn is_entry(each: Entry?, grid: Grid, rule: Rule, row: Int, values: [Value?]) -> Bool {
+  (each is not none) == is_compared(rule, values)
+    and if each is some(entry) {
+      entry.key == key_numbers(rule, values)
+        and entry.value == number_at(values, rule.to)
+        and entry.is_original == (grid.number(row, rule.to) == entry.value)
+    }
+}
+
+spec fn is_up_to_date(ledger: Ledger, grid: Grid, rule: Rule, rows: [List<Value?>]) -> Bool {
+  ledger.entries.size == rows.size
+    and every row, values in rows { is_entry(ledger.entries[row], grid, rule, row, values) }
+}
+
+// Without the freed cells, no two rows disagree unless both are locked.
+pub spec fn clears_clashes(grid: Grid, freed: [Place]) -> Bool {
+  every rule in grid.rules {
+    every a, one in grid.values.rows {
+      every b, other in grid.values.rows {
+        if disagree(rule, one, other) {
+          rule.locks(grid.input.rows[a]) or touches(freed, rule, a) or touches(freed, rule, b)
+        }
+      }
+    }
+  }
+}
+
+pub spec fn touches(freed: [Place], rule: Rule, row: Int) -> Bool {
+  any place in freed {
+    place.row == row and (place.column == rule.to or rule.from.has(place.column))
+  }
+}
+
 pub fn Board.new(grid: Grid, freed: [Place]) -> Board {
-  var board = Board { grid, values: [], sides: List.filled(grid.rules.size, Map()) }
-  for row in 0..grid.height { board.values.extend(grid.row(row)) }
-  for place in freed { board.values[place.row * grid.width + place.column] = none }
-  for rule in 0..grid.rules.size {
-    for row in 0..grid.height { board.enroll(row, rule) }
+  proved require clears_clashes(grid, freed)
+  claim identical(result.grid, grid) and result.freed == freed
+
+  values = blanked(grid, freed)
+  var board = Board {
+    grid,
+    freed: proof_only(freed),
+    values,
+    ledgers: grid.rules.map(rule => ledger_for(grid, values, rule)),
   }
 
   // New values go in first, since an old one that is put back could block a planned correction.
@@ -53,7 +117,76 @@ pub fn Board.new(grid: Grid, freed: [Place]) -> Board {
   board
 }
 
-pub fn Board.get(self, place: Place) -> Value? { @row(place.row)[place.column] }
+fn blanked(grid: Grid, freed: [Place]) -> Sheet<Value?> {
+  proved require clears_clashes(grid, freed)
+  claim is_drawn_from(grid, freed, result.rows)
+  claim every rule in grid.rules { is_obeyed(grid, rule, result.rows) }
+
+  var values = copy grid.values
+  for at, place in freed {
+    invariant every row, cells in values.rows {
+      cells.size == grid.width and every column, value in cells {
+        value == if is_among(freed[..at], row, column) { none } else { grid.number(row, column) }
+      }
+    }
+
+    values.set(place.row, place.column, none)
+  }
+
+  prove every rule in grid.rules {
+    every row, cells in values.rows {
+      if is_compared(rule, cells) {
+        not touches(freed, rule, row) and reads_alike(rule, cells, grid.values.rows[row])
+      }
+    }
+  }
+
+  values
+}
+
+spec fn reads_alike(rule: Rule, a: [Value?], b: [Value?]) -> Bool {
+  is_compared(rule, a) == is_compared(rule, b)
+    and key_numbers(rule, a) == key_numbers(rule, b)
+    and number_at(a, rule.to) == number_at(b, rule.to)
+}
+
+fn ledger_for(grid: Grid, values: Sheet<Value?>, rule: Rule) -> Ledger {
+  proved require values.rows.size == grid.height
+  claim is_up_to_date(result, grid, rule, values.rows)
+
+  var ledger = Ledger.new(grid.height)
+  for row in 0..grid.height {
+    invariant every at, entry in ledger.entries {
+      if at < row { is_entry(entry, grid, rule, at, values.rows[at]) } else { entry is none }
+    }
+
+    enroll(edit ledger, grid, rule, row, values.row(row))
+  }
+
+  ledger
+}
+
+// Records what a row says under a rule, if it knows all the cells that the rule reads.
+fn enroll(edit ledger: Ledger, grid: Grid, rule: Rule, row: Size, values: [Value?]) {
+  proved require row < grid.height and row < ledger.entries.size and ledger.entries[row] is none
+  claim ledger.entries.size == old ledger.entries.size
+  claim ledger.entries == (old ledger.entries).with_item_at(row, ledger.entries[row])
+  claim is_entry(ledger.entries[row], grid, rule, row, values)
+
+  (key, value) = key_and_value(rule, values) else return
+  ledger.enroll(row, Entry { key, value, is_original: grid.row(row)[rule.to] == value })
+}
+
+pub spec fn Board.number(self, row: Int, column: Int) -> Value? {
+  if 0 <= row < @values.rows.size { number_at(@values.rows[row], column) } else { none }
+}
+
+pub fn Board.get(self, place: Place) -> Value? {
+  claim place.row < @grid.height and place.column < @grid.width
+  claim result == @number(place.row, place.column)
+
+  @row(place.row)[place.column]
+}
 
 pub fn Board.old_value(self, place: Place) -> Value {
   @grid.row(place.row)[place.column] else panic("only a known cell is freed")
@@ -70,15 +203,20 @@ pub fn Board.grounds_for(self, place: Place) -> Grounds {
   }
 
   key = key_of(@grid.rules[rule], @row(place.row)) else panic("a supplier's key is known")
-  Grounds { rule, key, backing: @sides[rule][key].first }
+  backing = @ledgers[rule].first(key) else panic("a supplier's key is enrolled")
+  Grounds { rule, key, backing }
 }
 
-fn Board.row(self, row: Size) -> [Value?] { @values[row * @grid.width..(row + 1) * @grid.width] }
+fn Board.row(self, row: Size) -> [Value?] { @values.row(row) }
 
 // One new value can complete the key for another, so this goes on until nothing more fits.
 fn Board.fill_all(edit self, freed: [Place]) {
-  var waiting = freed.filter(place => @get(place) is none)
+  proved require freed == @freed
+
+  var waiting = copy freed
   loop {
+    invariant every place in waiting { freed.has(place) }
+
     count = waiting.size
     waiting.retain(place => not @fill(place))
     if waiting.size == count { return }
@@ -86,11 +224,15 @@ fn Board.fill_all(edit self, freed: [Place]) {
 }
 
 // Gives an unknown cell the value that a rule dictates, if a row had it in the input and it fits.
+// Returns whether the cell is now known.
 fn Board.fill(edit self, place: Place) -> Bool {
+  proved require @freed.has(place)
+
+  if @get(place) is not none { return true }
   for index, rule in @grid.rules {
     if rule.to != place.column { continue }
     key = key_of(rule, @row(place.row)) else continue
-    backing = @sides[index].get(key)?.first else continue
+    backing = @ledgers[index].first(key) else continue
     if backing.support > 0 and @try_put(place, backing.value) {
       @suppliers[place] = index
       return true
@@ -102,11 +244,32 @@ fn Board.fill(edit self, place: Place) -> Bool {
 
 // Gives an unknown cell a value, unless that would break a rule.
 fn Board.try_put(edit self, place: Place, value: Value) -> Bool {
+  proved require @freed.has(place) and @number(place.row, place.column) is none
+  proved require is_number(@grid.input, place.column, value)
+  claim result or identical(self, old self)
+
   if @obstacle(place, value) is not none { return false }
 
-  @values[place.row * @grid.width + place.column] = value
+  spec before = @values.rows
+  @values.set(place.row, place.column, value)
+  spec after = @values.rows
+  prove every rule in @grid.rules {
+    if rule.to == place.column or rule.from.has(place.column) {
+      not is_compared(rule, before[place.row])
+    } else {
+      reads_alike(rule, before[place.row], after[place.row])
+    }
+  }
+
   for index, rule in @grid.rules {
-    if rule.reads(place.column) { @enroll(place.row, index) }
+    invariant @ledgers.size == @grid.rules.size
+    invariant every at, ledger in @ledgers {
+      is_up_to_date(ledger, @grid, @grid.rules[at], if at < index { after } else { before })
+    }
+
+    if rule.reads(place.column) {
+      enroll(edit @ledgers[index], @grid, rule, place.row, @values.row(place.row))
+    }
   }
 
   true
@@ -114,36 +277,31 @@ fn Board.try_put(edit self, place: Place, value: Value) -> Bool {
 
 // Returns rows that would contradict this value in an unknown cell, if there are any.
 fn Board.obstacle(self, place: Place, value: Value) -> Grounds? {
+  claim place.row < @grid.height and place.column < @grid.width
+  claim if result is none {
+    every rule in @grid.rules { @would_fit(rule, place, value) }
+  }
+
   var values = copy @row(place.row)
   values[place.column] = value
   for index, rule in @grid.rules {
+    invariant every done in @grid.rules[..index] { @would_fit(done, place, value) }
+
     if not rule.reads(place.column) { continue }
     (key, own) = key_and_value(rule, values) else continue
-    sides = @sides[index].get(key) else continue
-    other = if sides.first.value == own { sides.second } else { some(sides.first) }
-    if other is some(backing) { return Grounds { rule: index, key, backing } }
+    backing = @ledgers[index].against(key, own) else continue
+    return Grounds { rule: index, key, backing }
   }
 
   none
 }
 
-// Records what a row says under a rule, if it knows all the cells that the rule reads.
-fn Board.enroll(edit self, row: Size, index: Size) {
-  rule = @grid.rules[index]
-  (key, value) = key_and_value(rule, @row(row)) else return
-  fresh = Backing { value, witness: row }
-  edit sides = @sides[index].get_or_insert(key, Sides { first: fresh })
-  if sides.first.value != value and sides.second is none { sides.second = fresh }
-
-  if @grid.row(row)[rule.to] != value { return }
-  if sides.first.value == value {
-    sides.first.add_support(row)
-  } else if edit sides.second is some(second) and second.value == value {
-    second.add_support(row)
-  }
-}
-
-fn Backing.add_support(edit self, row: Size) {
-  if @support == 0 { @witness = row }
-  @support += 1
+spec fn Board.would_fit(self, rule: Rule, place: Place, value: Value) -> Bool {
+  place.row < @grid.height
+    and place.column < @grid.width
+    and if rule.to == place.column or rule.from.has(place.column) {
+      every other in @values.rows {
+        not disagree(rule, @values.rows[place.row].with_item_at(place.column, value), other)
+      }
+    }
 }

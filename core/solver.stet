@@ -1,11 +1,13 @@
 // Runs the stages of a repair, and turns their numbers back into text.
 
 import ./appeals { Effort }
-import ./board { Board, Grounds, Place }
+import ./board { Board, Grounds, Place, clears_clashes, disagree, is_among, touches }
 import ./changes { Change, Evidence }
 import ./edits { Edit }
 import ./grid { Grid, Value }
+import ./plans { Plan }
 import ./promises { invents_nothing, keeps_locked_cells }
+import ./soundness { are_sound_verdicts, gives_way, is_sound_plan }
 import ./tables { Rule, Table }
 import ./vote { Verdict }
 
@@ -36,11 +38,8 @@ fn propose(input: Table, rules: [Rule], effort: Effort) -> (List<Edit>, List<Cha
   grid = Grid.new(input, rules)
   settlement = appeals.settle(grid, effort)
 
-  var freed = List<Place>()
-  for row, plan in settlement.plans {
-    for column in plan.freed { freed.push(Place { row, column }) }
-  }
-
+  freed = freed_cells(settlement.plans)
+  proof plans_clear_clashes(grid, settlement.verdicts, settlement.plans, freed)
   board = Board.new(grid, freed)
   changed = freed.filter(place => board.get(place) != board.old_value(place))
   proposed =
@@ -60,6 +59,48 @@ fn propose(input: Table, rules: [Rule], effort: Effort) -> (List<Edit>, List<Cha
   })
 
   (proposed, changes)
+}
+
+spec fn lists_freed(plans: [Plan], freed: [Place]) -> Bool {
+  (every place in freed {
+    place.row < plans.size and plans[place.row].freed.has(place.column)
+  })
+    and every row, plan in plans {
+      every column in plan.freed { is_among(freed, row, column) }
+    }
+}
+
+fn freed_cells(plans: [Plan]) -> List<Place> {
+  claim lists_freed(plans, result)
+
+  var freed = List<Place>()
+  for row, plan in plans {
+    freed.append(plan.freed.map(column => Place { row, column }))
+  }
+
+  freed
+}
+
+// Two rows that keep their cells and disagree are in one group, and can't both follow its verdict.
+proof fn plans_clear_clashes(grid: Grid, verdicts: [Verdict], plans: [Plan], freed: [Place]) {
+  require are_sound_verdicts(grid, verdicts) and plans.size == grid.height
+  require every row, plan in plans { is_sound_plan(grid, verdicts, row, plan.freed) }
+  require lists_freed(plans, freed)
+  claim clears_clashes(grid, freed)
+
+  prove every index, rule in grid.rules {
+    every a, one in grid.values.rows {
+      every b, other in grid.values.rows {
+        if disagree(rule, one, other) {
+          rule.locks(grid.input.rows[a]) or touches(freed, rule, a) or touches(freed, rule, b)
+        }
+      }
+    }
+  } by {
+    prove grid.group_at(a, index) is not none and grid.group_at(a, index) == grid.group_at(b, index)
+    prove gives_way(grid, verdicts, a, plans[a].freed, index)
+    prove gives_way(grid, verdicts, b, plans[b].freed, index)
+  }
 }
 
 fn text_of(input: Table, column: Size, value: Value) -> Text {
