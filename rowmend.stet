@@ -7,8 +7,8 @@ import ./core/appeals
 import ./core/audit
 import ./core/changes
 import ./core/promises {
-  has_locked_conflict, invents_nothing, is_well_formed, keeps_locked_cells, obeys, misses_no_pair,
-  obeys_where_unlocked, reports_violations,
+  has_locked_conflict, invents_nothing, is_well_formed, keeps_locked_cells, keeps_unconnected_rows,
+  lists_changes, obeys, misses_no_pair, obeys_where_unlocked, reports_violations,
 }
 import ./core/solver
 import ./core/tables
@@ -54,6 +54,8 @@ pub fn repair(input: Table, dependencies: [Dependency], effort: Effort = Effort 
 
   claim if succeeds { keeps_locked_cells(input, result.repaired) }
   claim if succeeds { invents_nothing(input, result.repaired) }
+  claim if succeeds { keeps_unconnected_rows(input, dependencies, result.repaired) }
+  claim if succeeds { lists_changes(input, result.repaired, result.changes) }
 
   rules = tables.rules_for(input, dependencies)
   conflicts = violations.find(input, rules, :locked_rows)
@@ -93,6 +95,11 @@ pub fn repair_around_conflicts(
 
   claim if succeeds { keeps_locked_cells(input, result.0.repaired) }
   claim if succeeds { invents_nothing(input, result.0.repaired) }
+  claim if succeeds {
+    keeps_unconnected_rows(input, dependencies, result.0.repaired)
+  }
+
+  claim if succeeds { lists_changes(input, result.0.repaired, result.0.changes) }
 
   rules = tables.rules_for(input, dependencies)
   found = solver.solve(input, rules, effort)

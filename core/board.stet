@@ -25,6 +25,7 @@ pub type Board {
   // The rule that supplied each new value.
   suppliers: Map<Place, Size> = Map(),
 }
+  claim every place in @freed { @grid.may_change(place.row, place.column) }
   claim is_drawn_from(@grid, @freed, @values.rows)
   claim every rule in @grid.rules { is_obeyed(@grid, rule, @values.rows) }
   claim @ledgers.size == @grid.rules.size
@@ -96,6 +97,7 @@ pub spec fn touches(freed: [Place], rule: Rule, row: Int) -> Bool {
 }
 
 pub fn Board.new(grid: Grid, freed: [Place]) -> Board {
+  proved require every place in freed { grid.may_change(place.row, place.column) }
   proved require clears_clashes(grid, freed)
   claim identical(result.grid, grid) and result.freed == freed
 
@@ -109,7 +111,8 @@ pub fn Board.new(grid: Grid, freed: [Place]) -> Board {
 
   // New values go in first, since an old one that is put back could block a planned correction.
   board.fill_all(freed)
-  for place in freed.sorted_by(each => -board.cost(each)) {
+  costs = freed.map(place => (place, board.cost(place)))
+  for (place, _) in costs.sorted_by(each => -each.1) {
     if board.get(place) is none { _ = board.try_put(place, board.old_value(place)) }
   }
 
@@ -193,6 +196,9 @@ pub fn Board.old_value(self, place: Place) -> Value {
 }
 
 pub fn Board.cost(self, place: Place) -> Int {
+  // So the lock isn't kept by the panic below, which can't be reached.
+  proved require @grid.may_change(place.row, place.column)
+
   @grid.weight(place.row, place.column) else panic("a locked cell is never freed")
 }
 

@@ -1,11 +1,11 @@
-import ./samples { sample }
+import ./grid { Grid }
+import ./samples { declare, sample }
 
 test "edits read from the input, and not from each other" {
-  edits = [
-    Edit { row: 0, column: 0, source: 1 },
-    Edit { row: 1, column: 0, source: 0 },
-    Edit { row: 1, column: 1, source: none },
-  ]
-
-  expect apply(sample("a b", ["x*3 p!", "y q"]), edits) == sample("a b", ["y*3 p!", "x ?"])
+  // Row 1 takes "x", which is numbered by row 0, after row 0 has lost it.
+  input = sample("a b", ["1! x*3", "2! y", "1! y!", "2! x!"])
+  grid = Grid.new(input, tables.rules_for(input, declare("a > b")))
+  freed = [Place { row: 0, column: 1 }, Place { row: 1, column: 1 }]
+  expect apply(input, Board.new(grid, freed), freed)
+    == sample("a b", ["1! y*3", "2! x", "1! y!", "2! x!"])
 }

@@ -1,6 +1,7 @@
 // What a repair promises, stated on the caller's own tables and names. Only claims use these, and
 // they call none of the package's code.
 
+import ./changes { Change }
 import ./tables { Cell, Dependency, Table }
 import ./violations { Scope, Violation }
 
@@ -217,4 +218,56 @@ pub spec fn is_within(
 
 pub spec fn is_connected(subject: Table, dependencies: [Dependency], cells: [Cell]) -> Bool {
   any links: Links { is_within(subject, dependencies, cells, links.count) }
+}
+
+pub spec fn keeps_unconnected_rows(
+  input: Table,
+  dependencies: [Dependency],
+  output: Table,
+) -> Bool {
+  output.rows.size == input.rows.size and every row, cells in input.rows {
+    is_connected(input, dependencies, cells) or output.rows[row] == cells
+  }
+}
+
+// The change names a cell that really differs, with its old value, its new one and its weight.
+pub spec fn is_real_change(input: Table, output: Table, change: Change) -> Bool {
+  column = position(input.columns, change.column)
+  change.row < input.rows.size
+    and change.row < output.rows.size
+    and column < input.rows[change.row].size
+    and input.rows[change.row][column].value == change.before
+    and value_at(output.rows[change.row], column) == change.after
+    and change.after != change.before
+    and input.rows[change.row][column].trust is :weight(weight)
+    and weight == change.cost
+}
+
+pub spec fn comes_before(columns: [Text], change: Change, row: Int, column: Int) -> Bool {
+  change.row < row or (change.row == row and position(columns, change.column) < column)
+}
+
+pub spec fn names_cell(changes: [Change], row: Int, name: Str) -> Bool {
+  any change in changes { change.row == row and change.column == name }
+}
+
+// There is one change for each cell that differs and no other, in order of row and then column.
+pub spec fn lists_changes(input: Table, output: Table, changes: [Change]) -> Bool {
+  output.rows.size == input.rows.size
+    and (every change in changes { is_real_change(input, output, change) })
+    and is_in_order(input.columns, changes)
+    and every row, cells in input.rows {
+      every column, name in input.columns {
+        value_at(cells, column) == value_at(output.rows[row], column)
+          or names_cell(changes, row, name)
+      }
+    }
+}
+
+pub spec fn is_in_order(columns: [Text], changes: [Change]) -> Bool {
+  every at, change in changes {
+    every earlier in changes[..at] {
+      comes_before(columns, earlier, change.row, position(columns, change.column))
+    }
+  }
 }

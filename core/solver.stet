@@ -1,13 +1,16 @@
 // Runs the stages of a repair, and turns their numbers back into text.
 
-import ./appeals { Effort }
+import ./appeals { Effort, Settlement }
 import ./board { Board, Grounds, Place, clears_clashes, disagree, is_among, touches }
 import ./changes { Change, Evidence }
-import ./edits { Edit }
+import ./edits { shows }
 import ./grid { Grid, Value }
 import ./plans { Plan }
-import ./promises { invents_nothing, keeps_locked_cells }
-import ./soundness { are_sound_verdicts, gives_way, is_sound_plan }
+import ./promises {
+  comes_before, invents_nothing, is_in_order, is_real_change, is_well_formed, keeps_locked_cells,
+  keeps_unconnected_rows, lists_changes, names_cell, position, value_at,
+}
+import ./soundness { agrees_with_all, are_sound_verdicts, gives_way, is_sound_plan }
 import ./tables { Rule, Table }
 import ./vote { Verdict }
 
@@ -22,43 +25,90 @@ pub data Repair {
 pub fn Repair.cost(self) -> Int { @changes.sum(change => change.cost) }
 
 pub fn solve(input: Table, rules: [Rule], effort: Effort) -> Repair {
-  proved require every cells in input.rows { cells.size == input.columns.size }
+  spec dependencies = rules.map(rule => rule.declared)
+  proved require is_well_formed(input, dependencies)
   proved require every rule in rules { rule.is_resolved_in(input.columns) }
   claim keeps_locked_cells(input, result.repaired)
   claim invents_nothing(input, result.repaired)
-
-  (proposed, changes) = propose(input, rules, effort)
-  Repair { repaired: edits.apply(input, proposed), changes }
-}
-
-fn propose(input: Table, rules: [Rule], effort: Effort) -> (List<Edit>, List<Change>) {
-  proved require every cells in input.rows { cells.size == input.columns.size }
-  proved require every rule in rules { rule.is_resolved_in(input.columns) }
+  claim keeps_unconnected_rows(input, dependencies, result.repaired)
+  claim lists_changes(input, result.repaired, result.changes)
 
   grid = Grid.new(input, rules)
   settlement = appeals.settle(grid, effort)
-
   freed = freed_cells(settlement.plans)
   proof plans_clear_clashes(grid, settlement.verdicts, settlement.plans, freed)
-  board = Board.new(grid, freed)
-  changed = freed.filter(place => board.get(place) != board.old_value(place))
-  proposed =
-    changed.map(place => Edit { row: place.row, column: place.column, source: board.get(place) })
-  changes = changed.map(place => {
-    grounds = board.grounds_for(place)
-    Change {
-      row: place.row,
-      column: input.columns[place.column],
-      before: text_of(input, place.column, board.old_value(place)),
-      after: board.get(place).map(value => text_of(input, place.column, value)),
-      cost: board.cost(place),
-      evidence: evidence_from(input, grid.rules[grounds.rule], grounds),
-      is_tie: settlement.plans[place.row].tied.has(place.column)
-        or lost_tied_vote(grid, settlement.verdicts, place.row, grounds),
-    }
-  })
 
-  (proposed, changes)
+  // Only a row that disagrees with a verdict frees a cell, and an unconnected row never does.
+  prove every place in freed {
+    grid.may_change(place.row, place.column) and grid.is_connected(place.row)
+  } by {
+    prove not agrees_with_all(grid, settlement.verdicts, place.row)
+  }
+
+  board = Board.new(grid, freed)
+  repaired = edits.apply(input, board, freed)
+  prove every row, cells in input.rows { grid.is_connected(row) or repaired.rows[row] == cells }
+  Repair { repaired, changes: changes_in(input, repaired, board, settlement) }
+}
+
+// Compares the board with the input, so that no change can be left out.
+fn changes_in(input: Table, repaired: Table, board: Board, settlement: Settlement) -> List<Change> {
+  proved require input == board.grid.input and shows(repaired, board) and is_well_formed(input, [])
+  claim lists_changes(input, repaired, result)
+
+  var changes = List<Change>()
+  for row in 0..input.rows.size {
+    for column in 0..input.columns.size {
+      invariant lists_up_to(input, repaired, changes, row, column)
+
+      place = Place { row, column }
+      if board.get(place) == board.grid.row(row)[column] { continue }
+      changes.push(change_at(input, repaired, board, settlement, place))
+    }
+  }
+
+  changes
+}
+
+spec fn lists_up_to(input: Table, output: Table, changes: [Change], row: Int, column: Int) -> Bool {
+  output.rows.size == input.rows.size
+    and (every change in changes {
+      is_real_change(input, output, change) and comes_before(input.columns, change, row, column)
+    })
+    and is_in_order(input.columns, changes)
+    and every done, cells in input.rows {
+      every at, name in input.columns {
+        if done < row or (done == row and at < column) {
+          value_at(cells, at) == value_at(output.rows[done], at) or names_cell(changes, done, name)
+        }
+      }
+    }
+}
+
+fn change_at(
+  input: Table,
+  repaired: Table,
+  board: Board,
+  settlement: Settlement,
+  place: Place,
+) -> Change {
+  proved require input == board.grid.input and shows(repaired, board) and is_well_formed(input, [])
+  proved require board.number(place.row, place.column) != board.grid.number(place.row, place.column)
+  claim result.row == place.row and result.column == input.columns[place.column]
+  claim position(input.columns, result.column) == place.column
+  claim is_real_change(input, repaired, result)
+
+  grounds = board.grounds_for(place)
+  Change {
+    row: place.row,
+    column: input.columns[place.column],
+    before: text_of(input, place.column, board.old_value(place)),
+    after: repaired.rows[place.row][place.column].value,
+    cost: board.cost(place),
+    evidence: evidence_from(input, board.grid.rules[grounds.rule], grounds),
+    is_tie: settlement.plans[place.row].tied.has(place.column)
+      or lost_tied_vote(board.grid, settlement.verdicts, place.row, grounds),
+  }
 }
 
 spec fn lists_freed(plans: [Plan], freed: [Place]) -> Bool {

@@ -138,6 +138,8 @@ pub fn rules_for(input: Table, dependencies: [Dependency]) -> List<Rule> fails I
     }
   }
 
+  claim if succeeds { result.map(rule => rule.declared) == dependencies }
+
   input.check_shape()
   dependencies.map(dependency => Rule {
     from: dependency.from.map(name => input.column_named(name)),
