@@ -4,11 +4,11 @@
 pub module
 
 import ./core/appeals
-import ./core/audit
 import ./core/changes
 import ./core/promises {
-  has_locked_conflict, invents_nothing, is_well_formed, keeps_locked_cells, keeps_unconnected_rows,
-  lists_changes, obeys, misses_no_pair, obeys_where_unlocked, reports_violations,
+  breaks, breaks_in_scope, has_locked_conflict, invents_nothing, is_locked_for, is_well_formed,
+  keeps_locked_cells, keeps_unconnected_rows, lists_changes, obeys, misses_no_pair,
+  obeys_where_unlocked, reports_violations,
 }
 import ./core/solver
 import ./core/tables
@@ -62,8 +62,8 @@ pub fn repair(input: Table, dependencies: [Dependency], effort: Effort = Effort 
   if not conflicts.is_empty() { fail LockedConflicts { conflicts } }
 
   found = solver.solve(input, rules, effort)
-  if not rules.all(rule => audit.passes(found.repaired, rule, excuse_locked: false)) {
-    panic("a repair obeys every dependency")
+  prove every dependency in dependencies { obeys(found.repaired, dependency) } by {
+    only_conflicts_remain(input, found.repaired, dependency, conflicts)
   }
 
   found
@@ -103,11 +103,14 @@ pub fn repair_around_conflicts(
 
   rules = tables.rules_for(input, dependencies)
   found = solver.solve(input, rules, effort)
-  if not rules.all(rule => audit.passes(found.repaired, rule, excuse_locked: true)) {
-    panic("only locked rows disagree after a repair")
+  conflicts = violations.find(input, rules, :locked_rows)
+  prove every dependency in dependencies {
+    misses_no_pair(found.repaired, dependency, conflicts, :all_rows)
+  } by {
+    only_conflicts_remain(input, found.repaired, dependency, conflicts)
   }
 
-  (found, violations.find(input, rules, :locked_rows))
+  (found, conflicts)
 }
 
 // Lists the groups of rows that break a dependency, in the order of the dependencies.
@@ -117,4 +120,17 @@ pub fn find_violations(input: Table, dependencies: [Dependency]) -> List<Violati
   claim if succeeds { reports_violations(input, dependencies, result, :all_rows) }
 
   violations.find(input, tables.rules_for(input, dependencies), :all_rows)
+}
+
+// Rows that still disagree are locked, so they disagreed in the input, and are among its conflicts.
+proof fn only_conflicts_remain(
+  input: Table,
+  output: Table,
+  dependency: Dependency,
+  conflicts: [Violation],
+) {
+  require keeps_locked_cells(input, output) and obeys_where_unlocked(output, dependency)
+  require misses_no_pair(input, dependency, conflicts, :locked_rows)
+  claim misses_no_pair(output, dependency, conflicts, :all_rows)
+  claim if conflicts.is_empty() { obeys(output, dependency) }
 }

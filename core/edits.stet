@@ -1,8 +1,9 @@
 // The only code that writes to the repaired table.
 
-import ./board { Board, Place, is_among }
-import ./grid { stands_for, text_for }
-import ./tables { Table }
+import ./board { Board, Place, disagree, is_among }
+import ./grid { are_alike, is_covered, number_at, stands_for, text_for }
+import ./promises { breaks, is_locked_for, obeys_where_unlocked, value_at }
+import ./tables { Rule, Table }
 
 // The table is the board in text, with the input's columns and trust.
 pub spec fn shows(output: Table, board: Board) -> Bool {
@@ -46,4 +47,35 @@ pub fn apply(input: Table, board: Board, freed: [Place]) -> Table {
   }
 
   output
+}
+
+// Rows whose texts break a rule would have numbers that break it, or the repeat that stood for it.
+pub proof fn text_obeys(output: Table, board: Board, rule: Rule) {
+  require shows(output, board) and rule.is_resolved_in(output.columns)
+  require is_covered(rule, board.grid.rules)
+  claim obeys_where_unlocked(output, rule.declared)
+
+  prove every a, one in output.rows {
+    every b, other in output.rows {
+      if breaks(output.columns, rule.declared, one, other) {
+        is_locked_for(output.columns, rule.declared, one)
+      }
+    }
+  } by {
+    prove every column in rule.from {
+      value_at(one, column) is not none and value_at(one, column) == value_at(other, column)
+    }
+
+    if board.grid.rules.first_where(each => are_alike(rule, each)) is some(kept) {
+      spec rows = board.values.rows
+      prove every column in kept.from {
+        number_at(rows[a], column) is not none
+          and number_at(rows[a], column) == number_at(rows[b], column)
+      }
+
+      prove disagree(kept, rows[a], rows[b])
+      prove kept.locks(board.grid.input.rows[a])
+      prove rule.locks(one)
+    }
+  }
 }

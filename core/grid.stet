@@ -38,6 +38,7 @@ pub fn Grid.new(input: Table, all_rules: [Rule]) -> Grid {
   proved require every cells in input.rows { cells.size == input.columns.size }
   proved require every rule in all_rules { rule.is_resolved_in(input.columns) }
   claim result.input == input and result.dependencies == all_rules.map(rule => rule.declared)
+  claim every rule in all_rules { is_covered(rule, result.rules) }
 
   rules = distinct(all_rules)
   values = number_cells(input)
@@ -69,11 +70,34 @@ pub fn Grid.new(input: Table, all_rules: [Rule]) -> Grid {
 // could never win against a rule that is there twice.
 fn distinct(rules: [Rule]) -> List<Rule> {
   claim every rule in result { rules.has(rule) }
+  claim every rule in rules { is_covered(rule, result) }
 
-  var seen = Set<(List<Size>, Size)>()
-  rules.filter(rule => {
-    not rule.from.has(rule.to) and seen.add((Set.of(rule.from).keys().sorted(), rule.to))
-  })
+  var kept = List<Rule>()
+  for rule in rules {
+    if not rule.from.has(rule.to) and not kept.any(other => is_repeat(rule, other)) {
+      kept.push(rule)
+    }
+  }
+
+  kept
+}
+
+fn is_repeat(a: Rule, b: Rule) -> Bool {
+  claim result == are_alike(a, b)
+
+  a.to == b.to
+    and a.from.all(column => b.from.has(column))
+    and b.from.all(column => a.from.has(column))
+}
+
+pub spec fn are_alike(a: Rule, b: Rule) -> Bool {
+  a.to == b.to
+    and (every column in a.from { b.from.has(column) })
+    and every column in b.from { a.from.has(column) }
+}
+
+pub spec fn is_covered(rule: Rule, kept: [Rule]) -> Bool {
+  rule.from.has(rule.to) or any other in kept { are_alike(rule, other) }
 }
 
 fn trusts_in(input: Table) -> Sheet<Trust> {

@@ -3,12 +3,12 @@
 import ./appeals { Effort, Settlement }
 import ./board { Board, Grounds, Place, clears_clashes, disagree, is_among, touches }
 import ./changes { Change, Evidence }
-import ./edits { shows }
+import ./edits { shows, text_obeys }
 import ./grid { Grid, Value }
 import ./plans { Plan }
 import ./promises {
   comes_before, invents_nothing, is_in_order, is_real_change, is_well_formed, keeps_locked_cells,
-  keeps_unconnected_rows, lists_changes, names_cell, position, value_at,
+  keeps_unconnected_rows, lists_changes, obeys_where_unlocked, names_cell, position, value_at,
 }
 import ./soundness { agrees_with_all, are_sound_verdicts, gives_way, is_sound_plan }
 import ./tables { Rule, Table }
@@ -28,6 +28,7 @@ pub fn solve(input: Table, rules: [Rule], effort: Effort) -> Repair {
   spec dependencies = rules.map(rule => rule.declared)
   proved require is_well_formed(input, dependencies)
   proved require every rule in rules { rule.is_resolved_in(input.columns) }
+  claim every dependency in dependencies { obeys_where_unlocked(result.repaired, dependency) }
   claim keeps_locked_cells(input, result.repaired)
   claim invents_nothing(input, result.repaired)
   claim keeps_unconnected_rows(input, dependencies, result.repaired)
@@ -48,6 +49,10 @@ pub fn solve(input: Table, rules: [Rule], effort: Effort) -> Repair {
   board = Board.new(grid, freed)
   repaired = edits.apply(input, board, freed)
   prove every row, cells in input.rows { grid.is_connected(row) or repaired.rows[row] == cells }
+  prove every rule in rules { obeys_where_unlocked(repaired, rule.declared) } by {
+    text_obeys(repaired, board, rule)
+  }
+
   Repair { repaired, changes: changes_in(input, repaired, board, settlement) }
 }
 

@@ -1,6 +1,6 @@
-// Repairs random tables of many shapes and sizes, and every table of a tiny world. The package
-// checks its own answers and panics if one is wrong, so these only have to finish. The first
-// argument, if there is one, is the number of random tables.
+// Repairs random tables of many shapes and sizes, and every table of a tiny world. The proofs cover
+// what a repair returns, but not that it does return, so this looks for a panic or an endless
+// search. The first argument, if there is one, is the number of random tables.
 
 import random
 import rowmend { Cell, Dependency, Effort, Table, Trust }
@@ -58,7 +58,13 @@ fn random_effort(edit rng: random.Rng) -> Effort {
 }
 
 fn changes_in(input: Table, dependencies: [Dependency], effort: Effort) -> Size {
-  rowmend.repair_around_conflicts(input, dependencies, effort).0.changes.size
+  (found, conflicts) = rowmend.repair_around_conflicts(input, dependencies, effort)
+  left = rowmend.find_violations(found.repaired, dependencies)
+  if left.size != conflicts.size or not left.all(violation => conflicts.has(violation)) {
+    panic("only the locked conflicts should be left")
+  }
+
+  found.changes.size
 }
 
 fn random_tables(count: Size) {
