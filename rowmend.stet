@@ -6,8 +6,8 @@ pub module
 import ./core/appeals
 import ./core/changes
 import ./core/promises {
-  breaks, breaks_in_scope, has_locked_conflict, invents_nothing, is_locked_for, is_well_formed,
-  keeps_locked_cells, keeps_unconnected_rows, lists_changes, obeys, misses_no_pair,
+  breaks, breaks_in_scope, has_locked_conflict, invents_nothing, is_justified, is_locked_for,
+  is_well_formed, keeps_locked_cells, keeps_unconnected_rows, lists_changes, obeys, misses_no_pair,
   obeys_where_unlocked, reports_violations,
 }
 import ./core/solver
@@ -56,6 +56,9 @@ pub fn repair(input: Table, dependencies: [Dependency], effort: Effort = Effort 
   claim if succeeds { invents_nothing(input, result.repaired) }
   claim if succeeds { keeps_unconnected_rows(input, dependencies, result.repaired) }
   claim if succeeds { lists_changes(input, result.repaired, result.changes) }
+  claim if succeeds {
+    every change in result.changes { is_justified(input, dependencies, result.repaired, change) }
+  }
 
   rules = tables.rules_for(input, dependencies)
   conflicts = violations.find(input, rules, :locked_rows)
@@ -100,6 +103,11 @@ pub fn repair_around_conflicts(
   }
 
   claim if succeeds { lists_changes(input, result.0.repaired, result.0.changes) }
+  claim if succeeds {
+    every change in result.0.changes {
+      is_justified(input, dependencies, result.0.repaired, change)
+    }
+  }
 
   rules = tables.rules_for(input, dependencies)
   found = solver.solve(input, rules, effort)

@@ -6,8 +6,10 @@
 // themselves. A cell only ever goes from unknown to known, so a row that backs a value goes on
 // backing it.
 
-import ./grid { Grid, Value, is_compared, is_number, key_and_value, key_numbers, key_of, number_at }
-import ./ledger { Backing, Entry, Ledger }
+import ./grid {
+  Grid, Value, is_compared, is_number, key_and_value, key_numbers, key_of, knows_key, number_at,
+}
+import ./ledger { Backing, Entry, Ledger, is_backed }
 import ./sheet { Sheet }
 import ./tables { Rule }
 
@@ -21,7 +23,7 @@ pub type Board {
   pub readonly freed: ProofOnly<List<Place>>,
   pub readonly values: Sheet<Value?>,
   // One for each rule.
-  ledgers: List<Ledger>,
+  pub readonly ledgers: List<Ledger>,
   // The rule that supplied each new value.
   suppliers: Map<Place, Size> = Map(),
 }
@@ -32,6 +34,31 @@ pub type Board {
   claim every index, ledger in @ledgers {
     is_up_to_date(ledger, @grid, @grid.rules[index], @values.rows)
   }
+  claim every place, index in @suppliers {
+    is_supplied(@grid, @values.rows, @ledgers, place, index)
+  }
+  claim every row, values in @values.rows {
+    every column, value in values {
+      value is none or value == @grid.number(row, column) or @suppliers.has(Place { row, column })
+    }
+  }
+
+// The cell has the value that the rule dictates for the row's key, which some row had in the input.
+spec fn is_supplied(
+  grid: Grid,
+  rows: [List<Value?>],
+  ledgers: [Ledger],
+  place: Place,
+  index: Size,
+) -> Bool {
+  if index >= grid.rules.size or index >= ledgers.size or place.row >= rows.size { return false }
+  rule = grid.rules[index]
+  rule.to == place.column
+    and not rule.from.has(rule.to)
+    and knows_key(rule, rows[place.row])
+    and number_at(rows[place.row], rule.to) is some(value)
+    and ledgers[index].vouches_for(key_numbers(rule, rows[place.row]), value)
+}
 
 // Only freed cells differ from the grid, and each known one has a number of its own column.
 spec fn is_drawn_from(grid: Grid, freed: [Place], rows: [List<Value?>]) -> Bool {
@@ -113,7 +140,9 @@ pub fn Board.new(grid: Grid, freed: [Place]) -> Board {
   board.fill_all(freed)
   costs = freed.map(place => (place, board.cost(place)))
   for (place, _) in costs.sorted_by(each => -each.1) {
-    if board.get(place) is none { _ = board.try_put(place, board.old_value(place)) }
+    if board.get(place) is none {
+      _ = board.try_put(place, board.old_value(place), supplier: none)
+    }
   }
 
   board.fill_all(freed)
@@ -175,6 +204,7 @@ fn enroll(edit ledger: Ledger, grid: Grid, rule: Rule, row: Size, values: [Value
   claim ledger.entries.size == old ledger.entries.size
   claim ledger.entries == (old ledger.entries).with_item_at(row, ledger.entries[row])
   claim is_entry(ledger.entries[row], grid, rule, row, values)
+  claim ledger.vouches_for_all_of(old ledger)
 
   (key, value) = key_and_value(rule, values) else return
   ledger.enroll(row, Entry { key, value, is_original: grid.row(row)[rule.to] == value })
@@ -202,14 +232,48 @@ pub fn Board.cost(self, place: Place) -> Int {
   @grid.weight(place.row, place.column) else panic("a locked cell is never freed")
 }
 
+// With this value in the cell, the row would have the grounds' key, and not the value that's
+// backed.
+pub spec fn Board.rules_out(self, grounds: Grounds, place: Place, value: Value) -> Bool {
+  if grounds.rule >= @grid.rules.size or place.row >= @grid.height or place.column >= @grid.width {
+    return false
+  }
+
+  rule = @grid.rules[grounds.rule]
+  values = @values.rows[place.row].with_item_at(place.column, value)
+  (rule.to == place.column or rule.from.has(place.column))
+    and is_compared(rule, values)
+    and key_numbers(rule, values) == grounds.key
+    and number_at(values, rule.to) != grounds.backing.value
+    and is_backed(@ledgers[grounds.rule].entries, grounds.key, grounds.backing)
+}
+
+// The grounds rule out the cell's old value, and support its new one if it has one.
+pub spec fn Board.explains(self, grounds: Grounds, place: Place) -> Bool {
+  @grid.number(place.row, place.column) is some(before)
+    and @number(place.row, place.column) != before
+    and @rules_out(grounds, place, before)
+    and if @number(place.row, place.column) is some(after) {
+      @grid.rules[grounds.rule].to == place.column
+        and grounds.backing.value == after
+        and grounds.backing.support > 0
+    }
+}
+
 // Says why a changed cell can't have its old value.
 pub fn Board.grounds_for(self, place: Place) -> Grounds {
+  proved require @number(place.row, place.column) != @grid.number(place.row, place.column)
+  claim @explains(result, place)
+
+  old_value = @old_value(place)
   rule = @suppliers.get(place) else {
-    return @obstacle(place, @old_value(place)) else panic("an old value that fits is put back")
+    return @obstacle(place, old_value) else panic("an old value that fits is put back")
   }
 
   key = key_of(@grid.rules[rule], @row(place.row)) else panic("a supplier's key is known")
   backing = @ledgers[rule].first(key) else panic("a supplier's key is enrolled")
+  spec undone = @values.rows[place.row].with_item_at(place.column, old_value)
+  prove key_numbers(@grid.rules[rule], undone) == key
   Grounds { rule, key, backing }
 }
 
@@ -239,19 +303,28 @@ fn Board.fill(edit self, place: Place) -> Bool {
     if rule.to != place.column { continue }
     key = key_of(rule, @row(place.row)) else continue
     backing = @ledgers[index].first(key) else continue
-    if backing.support > 0 and @try_put(place, backing.value) {
-      @suppliers[place] = index
-      return true
-    }
+    if backing.support > 0 and @try_put(place, backing.value, supplier: index) { return true }
   }
 
   false
 }
 
 // Gives an unknown cell a value, unless that would break a rule.
-fn Board.try_put(edit self, place: Place, value: Value) -> Bool {
+fn Board.try_put(edit self, place: Place, value: Value, supplier: Size?) -> Bool {
   proved require @freed.has(place) and @number(place.row, place.column) is none
   proved require is_number(@grid.input, place.column, value)
+  proved require match supplier {
+    some(index) => index < @grid.rules.size
+      and @grid.rules[index].to == place.column
+      and place.row < @grid.height
+      and knows_key(@grid.rules[index], @values.rows[place.row])
+      and @ledgers[index].vouches_for(
+        key_numbers(@grid.rules[index], @values.rows[place.row]),
+        value,
+      )
+    none => value == @grid.number(place.row, place.column)
+  }
+
   claim result or identical(self, old self)
 
   if @obstacle(place, value) is not none { return false }
@@ -273,17 +346,28 @@ fn Board.try_put(edit self, place: Place, value: Value) -> Bool {
       is_up_to_date(ledger, @grid, @grid.rules[at], if at < index { after } else { before })
     }
 
+    invariant every at, ledger in @ledgers { ledger.vouches_for_all_of((old @ledgers)[at]) }
+
     if rule.reads(place.column) {
       enroll(edit @ledgers[index], @grid, rule, place.row, @values.row(place.row))
     }
   }
 
+  prove every rule in @grid.rules {
+    if knows_key(rule, before[place.row]) {
+      knows_key(rule, after[place.row])
+        and key_numbers(rule, before[place.row]) == key_numbers(rule, after[place.row])
+    }
+  }
+
+  if supplier is some(index) { @suppliers[place] = index }
   true
 }
 
 // Returns rows that would contradict this value in an unknown cell, if there are any.
 fn Board.obstacle(self, place: Place, value: Value) -> Grounds? {
   claim place.row < @grid.height and place.column < @grid.width
+  claim if result is some(grounds) { @rules_out(grounds, place, value) }
   claim if result is none {
     every rule in @grid.rules { @would_fit(rule, place, value) }
   }

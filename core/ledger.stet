@@ -68,6 +68,12 @@ pub spec fn Ledger.vouches_for(self, key: List<Value>, value: Value) -> Bool {
   @sides.get(key) is some(sides) and sides.first.value == value and sides.first.support > 0
 }
 
+pub spec fn Ledger.vouches_for_all_of(self, earlier: Ledger) -> Bool {
+  every key, sides in earlier.sides {
+    sides.first.support == 0 or @vouches_for(key, sides.first.value)
+  }
+}
+
 // Returns rows that have this key and another value, if there are any.
 pub fn Ledger.against(self, key: List<Value>, value: Value) -> Backing? {
   claim match result {
@@ -84,11 +90,7 @@ pub fn Ledger.against(self, key: List<Value>, value: Value) -> Backing? {
 pub fn Ledger.enroll(edit self, row: Size, entry: Entry) {
   proved require row < @entries.size and @entries[row] is none
   claim @entries == (old @entries).with_item_at(row, entry)
-  claim every key: List<Value> {
-    every value: Value {
-      if (old self).vouches_for(key, value) { @vouches_for(key, value) }
-    }
-  }
+  claim @vouches_for_all_of(old self)
 
   @entries = proof_only(@entries.with_item_at(row, entry))
   fresh = Backing { value: entry.value, witness: row }

@@ -1,7 +1,7 @@
 // What a repair promises, stated on the caller's own tables and names. Only claims use these, and
 // they call none of the package's code.
 
-import ./changes { Change }
+import ./changes { Change, Evidence }
 import ./tables { Cell, Dependency, Table }
 import ./violations { Scope, Violation }
 
@@ -270,4 +270,55 @@ pub spec fn is_in_order(columns: [Text], changes: [Change]) -> Bool {
       comes_before(columns, earlier, change.row, position(columns, change.column))
     }
   }
+}
+
+// In the output the row has the evidence's key and value, and it had that value in the input too.
+pub spec fn supports(input: Table, output: Table, evidence: Evidence, row: Int) -> Bool {
+  0 <= row < min(input.rows.size, output.rows.size)
+    and says(input.columns, evidence.dependency, output.rows[row], evidence.key, evidence.value)
+    and value_at(input.rows[row], position(input.columns, evidence.dependency.to)) == evidence.value
+}
+
+// The witness has the key and the value, and the supporters are counted right.
+pub spec fn is_true_evidence(input: Table, output: Table, evidence: Evidence) -> Bool {
+  evidence.witness < output.rows.size
+    and says(
+      input.columns,
+      evidence.dependency,
+      output.rows[evidence.witness],
+      evidence.key,
+      evidence.value,
+    )
+    and evidence.support
+      == range_list(0, output.rows.size).count(row => supports(input, output, evidence, row))
+    and (evidence.support == 0 or supports(input, output, evidence, evidence.witness))
+}
+
+// With the old cell back, the row would break one of the caller's dependencies with the witness.
+// A replacement is the value that this dependency gives the cell, and has some support.
+pub spec fn is_justified(
+  input: Table,
+  dependencies: [Dependency],
+  output: Table,
+  change: Change,
+) -> Bool {
+  evidence = change.evidence
+  dependency = evidence.dependency
+  column = position(input.columns, change.column)
+  change.row < min(input.rows.size, output.rows.size)
+    and column < min(input.rows[change.row].size, output.rows[change.row].size)
+    and dependencies.has(dependency)
+    and (dependency.to == change.column or dependency.from.has(change.column))
+    and is_true_evidence(input, output, evidence)
+    and evidence.witness != change.row
+    and breaks(
+      input.columns,
+      dependency,
+      output.rows[change.row].with_item_at(column, input.rows[change.row][column]),
+      output.rows[evidence.witness],
+    )
+    and (change.after is none
+      or (change.after == evidence.value
+        and change.column == dependency.to
+        and evidence.support > 0))
 }

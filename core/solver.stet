@@ -2,13 +2,15 @@
 
 import ./appeals { Effort, Settlement }
 import ./board { Board, Grounds, Place, clears_clashes, disagree, is_among, touches }
-import ./changes { Change, Evidence }
+import ./changes { Change }
 import ./edits { shows, text_obeys }
-import ./grid { Grid, Value }
+import ./evidence { evidence_from, grounds_justify, text_of }
+import ./grid { Grid }
 import ./plans { Plan }
 import ./promises {
-  comes_before, invents_nothing, is_in_order, is_real_change, is_well_formed, keeps_locked_cells,
-  keeps_unconnected_rows, lists_changes, obeys_where_unlocked, names_cell, position, value_at,
+  comes_before, invents_nothing, is_in_order, is_justified, is_real_change, is_well_formed,
+  keeps_locked_cells, keeps_unconnected_rows, lists_changes, obeys_where_unlocked, names_cell,
+  position, value_at,
 }
 import ./soundness { agrees_with_all, are_sound_verdicts, gives_way, is_sound_plan }
 import ./tables { Rule, Table }
@@ -33,6 +35,9 @@ pub fn solve(input: Table, rules: [Rule], effort: Effort) -> Repair {
   claim invents_nothing(input, result.repaired)
   claim keeps_unconnected_rows(input, dependencies, result.repaired)
   claim lists_changes(input, result.repaired, result.changes)
+  claim every change in result.changes {
+    is_justified(input, dependencies, result.repaired, change)
+  }
 
   grid = Grid.new(input, rules)
   settlement = appeals.settle(grid, effort)
@@ -60,11 +65,17 @@ pub fn solve(input: Table, rules: [Rule], effort: Effort) -> Repair {
 fn changes_in(input: Table, repaired: Table, board: Board, settlement: Settlement) -> List<Change> {
   proved require input == board.grid.input and shows(repaired, board) and is_well_formed(input, [])
   claim lists_changes(input, repaired, result)
+  claim every change in result {
+    is_justified(input, board.grid.dependencies, repaired, change)
+  }
 
   var changes = List<Change>()
   for row in 0..input.rows.size {
     for column in 0..input.columns.size {
       invariant lists_up_to(input, repaired, changes, row, column)
+      invariant every change in changes {
+        is_justified(input, board.grid.dependencies, repaired, change)
+      }
 
       place = Place { row, column }
       if board.get(place) == board.grid.row(row)[column] { continue }
@@ -102,9 +113,10 @@ fn change_at(
   claim result.row == place.row and result.column == input.columns[place.column]
   claim position(input.columns, result.column) == place.column
   claim is_real_change(input, repaired, result)
+  claim is_justified(input, board.grid.dependencies, repaired, result)
 
   grounds = board.grounds_for(place)
-  Change {
+  change = Change {
     row: place.row,
     column: input.columns[place.column],
     before: text_of(input, place.column, board.old_value(place)),
@@ -114,6 +126,9 @@ fn change_at(
     is_tie: settlement.plans[place.row].tied.has(place.column)
       or lost_tied_vote(board.grid, settlement.verdicts, place.row, grounds),
   }
+
+  proof grounds_justify(repaired, board, place, grounds, change)
+  change
 }
 
 spec fn lists_freed(plans: [Plan], freed: [Place]) -> Bool {
@@ -155,20 +170,6 @@ proof fn plans_clear_clashes(grid: Grid, verdicts: [Verdict], plans: [Plan], fre
     prove grid.group_at(a, index) is not none and grid.group_at(a, index) == grid.group_at(b, index)
     prove gives_way(grid, verdicts, a, plans[a].freed, index)
     prove gives_way(grid, verdicts, b, plans[b].freed, index)
-  }
-}
-
-fn text_of(input: Table, column: Size, value: Value) -> Text {
-  input.rows[value][column].value else panic("a value is numbered by a row that has it")
-}
-
-fn evidence_from(input: Table, rule: Rule, grounds: Grounds) -> Evidence {
-  Evidence {
-    dependency: rule.declared,
-    key: List.filled_by(rule.from.size, at => text_of(input, rule.from[at], grounds.key[at])),
-    value: text_of(input, rule.to, grounds.backing.value),
-    witness: grounds.backing.witness,
-    support: grounds.backing.support,
   }
 }
 
