@@ -55,6 +55,12 @@ pub fn Table.from_text(columns: [Text], rows: [List<Text>], unknown: Str? = none
 
 // Gives every cell of a column the same trust.
 pub fn Table.trust_column(edit self, name: Str, trust: Trust) fails InvalidInput {
+  claim succeeds == (promises.is_well_formed(old self, []) and (old @columns).has(name))
+  claim if fails { self == old self }
+  claim if succeeds {
+    has_new_trust(old self, self, trust, row: none, column: position(@columns, name))
+  }
+
   @check_shape()
   column = @column_named(name)
   for edit row in @rows { row[column].trust = trust }
@@ -63,8 +69,28 @@ pub fn Table.trust_column(edit self, name: Str, trust: Trust) fails InvalidInput
 // Gives every cell of a row the same trust. The row has to exist.
 pub fn Table.trust_row(edit self, row: Size, trust: Trust) {
   require row < @rows.size
+  claim has_new_trust(old self, self, trust, row, column: none)
 
-  for edit cell in @rows[row] { cell.trust = trust }
+  @rows[row] = @rows[row].map(cell => Cell { value: cell.value, trust })
+}
+
+// The cells of this row or column have the trust, and nothing else has changed.
+pub spec fn has_new_trust(
+  before: Table,
+  after: Table,
+  trust: Trust,
+  row: Int?,
+  column: Int?,
+) -> Bool {
+  after.columns == before.columns
+    and after.rows.size == before.rows.size
+    and every down, cells in after.rows {
+      cells.size == before.rows[down].size and every across, cell in cells {
+        cell.value == before.rows[down][across].value
+          and cell.trust
+            == if row == down or column == across { trust } else { before.rows[down][across].trust }
+      }
+    }
 }
 
 fn Table.column_named(self, name: Str) -> Size fails InvalidInput {
