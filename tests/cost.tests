@@ -43,6 +43,14 @@ test "two groups give way together if neither would gain alone" {
   expect changed(input, dependencies) == ["0 name Bob"]
 }
 
+test "joint appeals spend their tries on the dearest rows first" {
+  cheap = List.filled_by(400, row => "p{row / 2} e{row / 2} n{row}")
+  dear: List<Text> = ["p*9 e*9 Ann*5", "p*2 e*2 Bob*9", "p*2 e*2 Bob*9"]
+  input = sample("phone email name", cheap + dear)
+  expect changed(input, "phone > name, email > name", Effort { joint_tries: 100 }).last()
+    == "400 name Bob"
+}
+
 test "a contradiction isn't hidden by blanking the middle of a chain" {
   input = sample("zip town county", ["1*9 Ayr N*9", "1*9 Ayr S*9"])
   expect changed(input, chain) == ["1 county N"]
