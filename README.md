@@ -59,17 +59,21 @@ Rows with the same key form a group, which votes on its value by what each row w
 A million rows of six columns, under five dependencies and with 2% of the cells wrong, take about 3.5 seconds. Random cells, where nearly every row has to change, take about 0.3 ms a row with four columns, and 1 ms with thirty (test/large.stet).
 
 ## What's proved, and what's tested
-**Proved,** for every call that returns or fails:
+**Proved,** for every call that returns or fails, whatever its `Effort`. The claims are in rowmend.stet, and their terms in core/promises.stet. They're proved of the search itself, and not by checking its answer.
+- No two rows with known values break a dependency in the repaired table, apart from locked rows that `repair_around_conflicts` lists.
+- No locked cell changes. `trust_row` and `trust_column` set the trust of just the cells that they name.
 - Every known value in the repaired table is in the same column of the input, and the table keeps its shape and its trust.
-- A repair is refused only if the input is malformed, or if two locked rows really do break a dependency.
+- A row that isn't connected to a violation, as NOTES.md defines that, comes back as it was.
+- `changes` has one entry for each cell that differs and no other, with its old value, its new one and its weight, in order of row and column. So an unknown cell stays unknown.
+- Each change's evidence is true of the repaired table: the witness has that key and value, and `support` is the exact count. A replacement is that value, and has some support.
+- No change is needless: with that one old value back, its row and the witness would break the dependency.
+- `find_violations` lists together any two rows that break a dependency, and each row that it lists has the key and the value that it says. The same goes for the conflicts, among locked rows.
+- A call is refused only if the input is malformed, or for `repair`, if two locked rows really do break a dependency.
 
-**Checked on every call,** by code that is proved to miss nothing. A bug in the search would panic, and not return a table that breaks these:
-- No two rows with known values break a dependency, apart from the locked rows that `repair_around_conflicts` leaves.
-- No locked cell changes.
+**Where the proofs stop.** They don't say that a call returns, or that a repair is cheap. The search still has indexes and assumptions, such as "an old value that fits is put back", that are checked as it runs and would panic.
 
-**Only tested,** on thousands of random tables against a model that compares every pair of rows:
-- A repair always finishes, without a panic.
-- Rows that aren't connected to a violation stay untouched.
-- The lists of changes, conflicts and violations are complete, and the evidence is true.
-- No change is needless: putting back any one old value would break a dependency.
-- The cost is low. With one dependency it's the least possible. With several, finding the least is NP-hard and isn't promised. On tables small enough to try every repair, it was the least for at least 85% of them, and within 15% of the least in total.
+**Only tested:**
+- A repair finishes, without a panic. That's tried on thousands of small tables, on 1,000 of many shapes with up to 2,000 rows and 13 columns, on a million tiny ones (test/shapes.stet), and on a few large ones (test/large.stet).
+- The order of violations and conflicts, and that none is listed twice for one declaration.
+- `is_tie`, `kind()`, `Table.from_text` and the wording of messages, by examples.
+- The cost is low. With one dependency it's the least possible. With several, finding the least is NP-hard, and **no bound is promised.** On about 2,400 small random tables with weights from 1 to 400, each repair is compared with the cheapest that leaves unconnected rows alone and hides no contradiction. Three cost over twice as much, and the worst 9 times (tests/cost.tests). In a run twenty times as long, 99.5% cost no more than that cheapest, and the worst cost 58 times as much. In a large table, only the dearest rows get joint appeals, unless you raise `Effort.joint_tries`.

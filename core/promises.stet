@@ -1,5 +1,5 @@
-// What a repair promises, stated on the caller's own tables and names. Only claims use these, and
-// they call none of the package's code.
+// What the package promises, stated on the caller's own tables and names. Only claims use these,
+// and they call none of the package's code.
 
 import ./changes { Change, Evidence }
 import ./tables { Cell, Dependency, Table }
