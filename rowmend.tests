@@ -57,6 +57,17 @@ test "a tie is flagged" {
     == [`row 1, town: "Rye" -> "Ayr", since zip "1" has town "Ayr" in row 0 (a tie)`]
 }
 
+test "a tie is flagged after an appeal has ruled out a third value" {
+  expect lines(repair_towns(["1 Ely E", "1 Ayr N", "1 Rye N"])).last()
+    == `row 2, town: "Rye" -> "Ayr", since zip "1" has town "Ayr" in row 1 (a tie)`
+}
+
+test "a tie is flagged whichever dependency the evidence names" {
+  input = sample("phone email name", ["p e Ann*2", "p*2 e Bob*2"])
+  dependencies = declare(each("phone > name, email > name", "email > name, phone > name"))
+  expect repair(input, dependencies).changes.map(change => change.is_tie) == [true]
+}
+
 test "one locked row outweighs any number of others" {
   found = repair_towns(["1*9 Ayr*9 N", "1*9 Ayr*9 N", "1! Rye! N"])
   expect found.changes.map(change => change.after) == [some("Rye"), some("Rye")]
