@@ -190,8 +190,6 @@ fn Settlement.appeal(edit self, group: Size, rival: Value?, rows: [Size]) -> Boo
     new_plans.push(plan)
   }
 
-  // The vote no longer decides this group, so it doesn't matter that it was tied.
-  @verdicts[group].tied.clear()
   spec planned = new_plans
   prove every at, each in planned { is_sound_plan(@grid, @verdicts, rows[at], each.freed) }
   for at, plan in take new_plans {

@@ -366,24 +366,37 @@ fn Board.try_put(edit self, place: Place, value: Value, supplier: Size?) -> Bool
 
 // Returns rows that would contradict this value in an unknown cell, if there are any.
 fn Board.obstacle(self, place: Place, value: Value) -> Grounds? {
-  claim place.row < @grid.height and place.column < @grid.width
+  require place.row < @grid.height and place.column < @grid.width
   claim if result is some(grounds) { @rules_out(grounds, place, value) }
   claim if result is none {
     every rule in @grid.rules { @would_fit(rule, place, value) }
   }
 
-  var values = copy @row(place.row)
-  values[place.column] = value
-  for index, rule in @grid.rules {
+  for index in 0..@grid.rules.size {
     invariant every done in @grid.rules[..index] { @would_fit(done, place, value) }
 
-    if not rule.reads(place.column) { continue }
-    (key, own) = key_and_value(rule, values) else continue
-    backing = @ledgers[index].against(key, own) else continue
-    return Grounds { rule: index, key, backing }
+    if @obstacle_under(index, place, value) is some(grounds) { return grounds }
   }
 
   none
+}
+
+// Returns the rows that would contradict this value in a cell under one rule, if there are any.
+pub fn Board.obstacle_under(self, index: Size, place: Place, value: Value) -> Grounds? {
+  require place.row < @grid.height and place.column < @grid.width
+  claim match result {
+    some(grounds) => @rules_out(grounds, place, value)
+    none => @would_fit(@grid.rules[index], place, value)
+  }
+
+  rule = @grid.rules[index]
+  if not rule.reads(place.column) { return none }
+
+  var values = copy @row(place.row)
+  values[place.column] = value
+  (key, own) = try key_and_value(rule, values)
+  backing = try @ledgers[index].against(key, own)
+  Grounds { rule: index, key, backing }
 }
 
 spec fn Board.would_fit(self, rule: Rule, place: Place, value: Value) -> Bool {

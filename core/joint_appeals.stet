@@ -66,10 +66,7 @@ fn Settlement.appeal_jointly(edit self, joint: Joint, groups_left: Size) -> Bool
     next = Joint { rows: Set.of(rows).union(joint.rows), overturned, rise, hope }
 
     // allow(deep-input): it's no deeper than `groups_per_joint_appeal`.
-    if rise < 0 or @appeal_jointly(next, groups_left - 1) {
-      @verdicts[group].tied.clear()
-      return true
-    }
+    if rise < 0 or @appeal_jointly(next, groups_left - 1) { return true }
 
     _ = @overturn(group, standing)
   }

@@ -1,7 +1,7 @@
 // Runs the stages of a repair, and turns their numbers back into text.
 
 import ./appeals { Effort, Settlement }
-import ./board { Board, Grounds, Place, clears_clashes, disagree, is_among, touches }
+import ./board { Board, Place, clears_clashes, disagree, is_among, touches }
 import ./changes { Change }
 import ./edits { shows, text_obeys }
 import ./evidence { evidence_from, grounds_justify, text_of }
@@ -124,7 +124,7 @@ fn change_at(
     cost: board.cost(place),
     evidence: evidence_from(input, board.grid.rules[grounds.rule], grounds),
     is_tie: settlement.plans[place.row].tied.has(place.column)
-      or lost_tied_vote(board.grid, settlement.verdicts, place.row, grounds),
+      or lost_tied_vote(board, settlement.verdicts, place),
   }
 
   proof grounds_justify(repaired, board, place, grounds, change)
@@ -173,9 +173,16 @@ proof fn plans_clear_clashes(grid: Grid, verdicts: [Verdict], plans: [Plan], fre
   }
 }
 
-// Whether the row's own value got as many votes in its group as the one that overruled it.
-fn lost_tied_vote(grid: Grid, verdicts: [Verdict], row: Size, grounds: Grounds) -> Bool {
-  group = grid.group_of(row, grounds.rule) else return false
-  tied = verdicts[group].tied
-  tied.has(grounds.backing.value) and tied.has(grid.value_in(grid.groups[group], row))
+// Whether, under any rule that the old value would break, the row's own value got as many votes as
+// the one that overruled it. The evidence names just one of those rules.
+fn lost_tied_vote(board: Board, verdicts: [Verdict], place: Place) -> Bool {
+  grid = board.grid
+  for rule in 0..grid.rules.size {
+    grounds = board.obstacle_under(rule, place, board.old_value(place)) else continue
+    group = grid.group_of(place.row, rule) else continue
+    own = grid.value_in(grid.groups[group], place.row)
+    if verdicts[group].is_tie_between(own, grounds.backing.value) { return true }
+  }
+
+  false
 }

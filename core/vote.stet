@@ -10,12 +10,17 @@ pub data Verdict {
   value: Value?,
   // A final verdict can't be appealed.
   is_final: Bool,
-  // The values that shared first place in the vote, if there were several.
-  tied: Set<Value> = Set(),
+  // The votes for each value, if there was a vote. An appeal leaves these as they are.
+  tallies: Map<Value, Tally> = Map(),
+}
+
+// Whether these are two different values that did equally well in the vote.
+pub fn Verdict.is_tie_between(self, a: Value, b: Value) -> Bool {
+  a != b and @tallies.get(a) is some(tally) and @tallies.get(b) == tally
 }
 
 // The votes for one value. The fields are compared in order, so the later ones only break ties.
-type Tally { cost_of_losing: Int = 0, locked_cells: Size = 0, weight: Int = 0, rows: Size = 0 }
+pub type Tally { cost_of_losing: Int = 0, locked_cells: Size = 0, weight: Int = 0, rows: Size = 0 }
 
 Tally is Ordered
 
@@ -66,9 +71,5 @@ fn count_votes(grid: Grid, group: Group) -> Verdict {
 
   most = tallies.values().max() else panic("a group has a member")
   winners = tallies.filter_map((value, tally) => if tally == most { some(value) } else { none })
-  Verdict {
-    value: winners[0],
-    is_final: false,
-    tied: if winners.size > 1 { Set.of(winners) } else { Set() },
-  }
+  Verdict { value: winners[0], is_final: false, tallies }
 }
