@@ -64,6 +64,26 @@ fn check_evidence(input: Table, repaired: Table, change: Change) {
   }
 }
 
+// The claims would let every change be an unknown. This adds that no supported value would fit.
+fn check_unknown(case: Case, repaired: Table, change: Change) {
+  var filled = copy repaired
+  for source in 0..repaired.rows.size {
+    value = cell_at(case.input, source, change.column).value
+    if value != cell_at(repaired, source, change.column).value { continue }
+
+    filled.rows[change.row][column_of(filled, change.column)].value = value
+    is_supported = case.dependencies.any(dependency => {
+      dependency.to == change.column
+        and not dependency.from.has(change.column)
+        and model.are_linked(filled, dependency, change.row, source)
+    })
+
+    if is_supported {
+      expect clashes(filled, case.dependencies).any(clash => clash.a == change.row)
+    }
+  }
+}
+
 fn check_promises(case: Case, effort: Effort) {
   Case { input, dependencies } = case
   expect pairs_in(rowmend.find_violations(input, dependencies)) == clashes(input, dependencies)
@@ -90,6 +110,7 @@ fn check_promises(case: Case, effort: Effort) {
     expect connected.has(change.row)
     expect dependencies.has(change.evidence.dependency)
     check_evidence(input, found.repaired, change)
+    if change.after is none { check_unknown(case, found.repaired, change) }
   }
 
   expect replayed == found.repaired
