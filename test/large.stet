@@ -6,6 +6,10 @@ import rowmend { Cell, Dependency, Repair, Table }
 
 fn depends(to: Str, from: [Text]) -> Dependency { Dependency { from: copy from, to } }
 
+fn ring_of(columns: [Text]) -> List<Dependency> {
+  List.filled_by(columns.size, at => depends(columns[(at + 1) % columns.size], [columns[at]]))
+}
+
 fn cell(value: Str, weight: u32 = 1) -> Cell { Cell { value, trust: :weight(weight) } }
 
 fn locked(value: Str) -> Cell { Cell { value, trust: :locked } }
@@ -83,6 +87,31 @@ fn zigzag(height: Size) {
   ])
 }
 
+// Each row has one wrong cell, and the row that supports its correction comes after it and has to
+// be corrected first. The wrong cell moves round a ring of four columns.
+fn relay(height: Size) {
+  unknown = Cell { value: none }
+  var rows = List.filled_by(height, step => {
+    var cells = List.filled(4, unknown)
+    cells[step % 4] = locked("{step}")
+    cells[(step + 1) % 4] = cell("wrong")
+    cells[(step + 2) % 4] = locked("{step + 2}")
+    cells
+  })
+
+  rows.reverse()
+  rows.push([locked("0"), locked("1"), unknown, unknown])
+  rows.push(List.filled(4, locked("wrong")))
+
+  columns: List<Text> = ["a", "b", "c", "d"]
+  start = Clock.monotonic()
+  found = timed("relay", Table { columns, rows }, ring_of(columns))
+  if Clock.monotonic() - start > 10s { panic("the relay took too long") }
+  if found.changes.count(change => change.kind() is :corrected) != height {
+    panic("every wrong cell should have been corrected")
+  }
+}
+
 // Random values and weights under a ring of dependencies, so that nearly every row has to change.
 fn noise(name: Str, height: Size, width: Size) {
   var rng = random.new(2)
@@ -91,8 +120,7 @@ fn noise(name: Str, height: Size, width: Size) {
     columns.map(_ => cell("{rng.below(height / 10)}", u32(1 + rng.below(9))))
   })
 
-  ring = List.filled_by(width, at => depends(columns[(at + 1) % width], [columns[at]]))
-  _ = timed(name, Table { columns, rows }, ring)
+  _ = timed(name, Table { columns, rows }, ring_of(columns))
 }
 
 fn main() {
@@ -104,6 +132,7 @@ fn main() {
   orders(height)
   one_group(height)
   zigzag(height)
+  relay(height)
   noise("noise", height / 10, 4)
   noise("wide noise", height / 200, 30)
 }
