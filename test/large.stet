@@ -1,5 +1,5 @@
-// Repairs large tables of several shapes, and prints how long each took. The first argument, if
-// there is one, is the number of rows.
+// Repairs large tables of several shapes, and checks that the time stays in proportion to the rows.
+// The first argument, if there is one, is the number of rows.
 
 import random
 import rowmend { Cell, Dependency, Repair, Table }
@@ -104,9 +104,7 @@ fn relay(height: Size) {
   rows.push(List.filled(4, locked("wrong")))
 
   columns: List<Text> = ["a", "b", "c", "d"]
-  start = Clock.monotonic()
   found = timed("relay", Table { columns, rows }, ring_of(columns))
-  if Clock.monotonic() - start > 10s { panic("the relay took too long") }
   if found.changes.count(change => change.kind() is :corrected) != height {
     panic("every wrong cell should have been corrected")
   }
@@ -123,16 +121,28 @@ fn noise(name: Str, height: Size, width: Size) {
   _ = timed(name, Table { columns, rows }, ring_of(columns))
 }
 
+// Ten times the rows would take a hundred times as long if the time grew as their square. The limit
+// leaves room for cache misses and a busy machine.
+fn check_growth<E>(height: Size, repair_shape: fn(Size) fails E) {
+  start = Clock.monotonic()
+  repair_shape(height / 10)
+  middle = Clock.monotonic()
+  repair_shape(height)
+  if Clock.monotonic() - middle > (middle - start) * 40 + 5s {
+    panic("the time grows much faster than the table")
+  }
+}
+
 fn main() {
   height = match Env.args() {
     [arg] => arg.to_int() else panic("the argument is a number of rows")
     else => 50_000
   }
 
-  orders(height)
-  one_group(height)
-  zigzag(height)
-  relay(height)
-  noise("noise", height / 10, 4)
-  noise("wide noise", height / 200, 30)
+  check_growth(height, orders)
+  check_growth(height, one_group)
+  check_growth(height, zigzag)
+  check_growth(height, relay)
+  check_growth(height / 10, rows => noise("noise", rows, 4))
+  check_growth(height / 200, rows => noise("wide noise", rows, 30))
 }
