@@ -279,26 +279,67 @@ pub fn Board.grounds_for(self, place: Place) -> Grounds {
 
 fn Board.row(self, row: Size) -> [Value?] { @values.row(row) }
 
-// One new value can complete the key for another, so this goes on until nothing more fits.
+// What a rule lacks before it can supply a value: a cell of the key, or a row that supports one.
+type Need = cell(Place) | support(rule: Size, key: List<Value>)
+
+// One new value can complete the key or the support for another, so this goes on until nothing more
+// fits. Such a chain can be as long as the table, so a cell is only tried again once a need is met.
 fn Board.fill_all(edit self, freed: [Place]) {
   proved require freed == @freed
 
-  var waiting = copy freed
-  loop {
-    invariant every place in waiting { freed.has(place) }
-
-    count = waiting.size
-    waiting.retain(place => not @fill(place))
-    if waiting.size == count { return }
+  // These hold positions in `freed`.
+  var due = Deque.of(List<Size>.filled_by(freed.size, at => at)), waiting = Map<Need, Set<Size>>()
+  while due.pop_front() is some(at) {
+    place = freed[at]
+    if @get(place) is not none { continue }
+    if @fill(place) {
+      for need in @needs_met_by(place) {
+        woken = waiting.swap_remove(need) else continue
+        for each in woken { due.push_back(each) }
+      }
+    } else {
+      for need in @needs_of(place) { waiting.get_or_insert(need, Set()).add(at) }
+    }
   }
+}
+
+// A rule whose supported value doesn't fit has no need, since that value never will.
+fn Board.needs_of(self, place: Place) -> List<Need> {
+  values = @row(place.row)
+  var needs = List<Need>()
+  for index, rule in @grid.rules {
+    if rule.to != place.column { continue }
+    if rule.from.first_where(each => values[each] is none) is some(column) {
+      needs.push(:cell(Place { row: place.row, column }))
+    } else if key_of(rule, values) is some(key) and not @has_support(index, key) {
+      needs.push(:support(index, key))
+    }
+  }
+
+  needs
+}
+
+// Returns the needs that may have been met when this cell got its value.
+fn Board.needs_met_by(self, place: Place) -> List<Need> {
+  var needs: List<Need> = [:cell(place)]
+  for index, rule in @grid.rules {
+    if not rule.reads(place.column) { continue }
+    key = key_of(rule, @row(place.row)) else continue
+    if @has_support(index, key) { needs.push(:support(index, key)) }
+  }
+
+  needs
+}
+
+fn Board.has_support(self, rule: Size, key: List<Value>) -> Bool {
+  @ledgers[rule].first(key) is some(backing) and backing.support > 0
 }
 
 // Gives an unknown cell the value that a rule dictates, if a row had it in the input and it fits.
 // Returns whether the cell is now known.
 fn Board.fill(edit self, place: Place) -> Bool {
-  proved require @freed.has(place)
+  proved require @freed.has(place) and @number(place.row, place.column) is none
 
-  if @get(place) is not none { return true }
   for index, rule in @grid.rules {
     if rule.to != place.column { continue }
     key = key_of(rule, @row(place.row)) else continue
