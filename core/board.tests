@@ -12,6 +12,23 @@ test "freed cells are filled along a chain of dependencies" {
     == Grounds { rule: 1, key: [1], backing: Backing { value: 1, witness: 1, support: 2 } }
 }
 
+test "a cell waits for its key, however long the chain" {
+  grid = sample_grid("e d c b a", ["2 2 2 2 1", "1 1 1 1 1"], "a > b, b > c, c > d, d > e")
+  board = Board.new(grid, [at(0, 0), at(0, 1), at(0, 2), at(0, 3)])
+  expect board.row(0) == grid.row(1)
+}
+
+test "a cell waits for a later row to support a value" {
+  // Each row supports a value for the one before it, once its own "x" is corrected.
+  rows: List<Text> = ["? ? 1 x", "? 1 x 1", "1 x 1 ?", "1 1 ? ?"]
+  grid = sample_grid("a b c d", rows, "a > b, b > c, c > d")
+  freed = [at(0, 3), at(1, 2), at(2, 1)]
+  board = Board.new(grid, freed)
+  for place in freed {
+    expect board.get(place) == grid.row(place.row + 1)[place.column]
+  }
+}
+
 test "a cell that nothing determines stays unknown" {
   grid = sample_grid("zip town", ["1 Ayr", "1 Rye", "2 Rye"], "zip > town")
   board = Board.new(grid, [at(1, 0)])
