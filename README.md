@@ -33,7 +33,7 @@ demo/main.stet does the same for a CSV file.
 
 ## What you give it
 - **Cells** hold text, which is compared exactly, or `none` for unknown. `Table.from_text(columns, rows, unknown: "")` reads blanks as unknown. Rows are counted from 0.
-- **Trust** is `:weight(n)`, which is what it costs to change the cell, or `:locked`. The default is `:weight(1)`. Set it on a cell, or with `trust_column` and `trust_row`. To make other rows follow a value, lock its key too, or its row may just be moved out of the group.
+- **Trust** is `:weight(n)`, which is what it costs to change the cell, or `:locked`. The default is `:weight(1)`. Set it on a cell, or with `trust_column` and `trust_row`. Those replace a lock too, so lock cells last. To make other rows follow a value, lock its key too, or its row may just be moved out of the group.
 - **Dependencies** may have several `from` columns, and may form chains and cycles.
 
 | Call | What it does |
@@ -51,12 +51,12 @@ All three fail with `InvalidInput` for a repeated column name, a row of the wron
 | `:moved_out` | A cell of the key is now unknown, which takes the row out of a group that it contradicts. |
 | `:withheld` | The cell contradicts its group and is now unknown, because no supported value fits. |
 
-A change's `evidence` names the dependency, the key, the value that stands, a `witness` row that has it, and how many rows `support` it. `is_tie` marks a change that lost a tied vote, or where another cell of the row would have done as well.
+A change's `evidence` names the dependency, the key, the value that stands, a `witness` row that has it, and how many rows `support` it. `is_tie` marks a change that lost a tied vote under any dependency, or where another cell of the row would have done as well. The changes that follow from it aren't marked, and a repair with no mark may still have an equally cheap rival.
 
 ## How it works
 Rows with the same key form a group, which votes on its value by what each row would pay to lose (core/vote.stet). Each losing row finds its cheapest way to agree or to leave, counting the changes that this forces under other dependencies (core/plans.stet). A group's value is overturned wherever that lowers the total (core/appeals.stet), and for the dearest rows, up to four groups are overturned together (core/joint_appeals.stet). Last, the cells that were given up are filled from the rows that support them (core/board.stet).
 
-A million rows of six columns, under five dependencies and with 2% of the cells wrong, take about 3.5 seconds. Random cells, where nearly every row has to change, take about 0.3 ms a row with four columns, and 1 ms with thirty (test/large.stet).
+A million rows of six columns, under five dependencies and with 2% of the cells wrong, take about 3.5 seconds. Random cells, where nearly every row has to change, take about 0.3 ms a row with four columns, and 1 ms with thirty (test/large.stet). Declare a long chain from its start: one of 50 dependencies can take nine times as long in reverse.
 
 ## What's proved, and what's tested
 **Proved,** for every call that returns or fails, whatever its `Effort`. The claims are in rowmend.stet, and their terms in core/promises.stet. They're proved of the search itself, and not by checking its answer.
@@ -70,10 +70,11 @@ A million rows of six columns, under five dependencies and with 2% of the cells 
 - `find_violations` lists together any two rows that break a dependency, and each row that it lists has the key and the value that it says. The same goes for the conflicts, among locked rows.
 - A call is refused only if the input is malformed, or for `repair`, if two locked rows really do break a dependency.
 
-**Where the proofs stop.** They don't say that a call returns, or that a repair is cheap. The search still has indexes and assumptions, such as "an old value that fits is put back", that are checked as it runs and would panic.
+**Where the proofs stop.** They don't say that a call returns, that a repair is cheap, or that a cell is corrected where it could be, and not just blanked. The search still has indexes and assumptions, such as "an old value that fits is put back", that are checked as it runs and would panic.
 
 **Only tested:**
-- A repair finishes, without a panic. That's tried on thousands of small tables, on 1,000 of many shapes with up to 2,000 rows and 13 columns, on a million tiny ones (test/shapes.stet), and on a few large ones (test/large.stet).
+- A repair finishes, without a panic. That's tried on thousands of small tables, on 1,000 of many shapes with up to 2,000 rows and 13 columns, on a million tiny ones (test/shapes.stet), and on a few large ones, whose time has to keep roughly in proportion to their rows (test/large.stet).
+- A cell is made unknown only if no supported value fits, and a change that lost to equal evidence has `is_tie`. Both are tried on thousands of small tables.
 - The order of violations and conflicts, and that none is listed twice for one declaration.
-- `is_tie`, `kind()`, `Table.from_text` and the wording of messages, by examples.
-- The cost is low. With one dependency it's the least possible. With several, finding the least is NP-hard, and **no bound is promised.** On about 2,400 small random tables with weights from 1 to 400, each repair is compared with the cheapest that leaves unconnected rows alone and hides no contradiction. Three cost over twice as much, and the worst 9 times (tests/cost.tests). In a run twenty times as long, 99.5% cost no more than that cheapest, and the worst cost 58 times as much. In a large table, only the dearest rows get joint appeals, unless you raise `Effort.joint_tries`.
+- The rest of `is_tie`, `kind()`, `cost()`, `Table.from_text`, which fault an `InvalidInput` names and the wording of messages, by examples.
+- The cost is low. With one dependency it's the least possible. With several, finding the least is NP-hard, and **no bound is promised.** On about 2,400 small random tables with weights from 1 to 400, each repair is compared with the cheapest that leaves unconnected rows alone and hides no contradiction. Three cost over twice as much, and the worst 9 times (tests/cost.tests). In a run twenty times as long, 99.5% cost no more than that cheapest, and the worst cost 58 times as much. With weights further apart it can be worse still: NOTES.md has three rows that cost 450 times the cheapest. In a large table, only the dearest rows get joint appeals, unless you raise `Effort.joint_tries`.

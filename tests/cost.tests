@@ -56,6 +56,21 @@ test "a contradiction isn't hidden by blanking the middle of a chain" {
   expect changed(input, chain) == ["1 county N"]
 }
 
+// The next three are the examples in NOTES.md's open questions, whose answers may change them.
+test "the middle of a chain is blanked if the change at its start would then be needless" {
+  expect changed(sample("zip town county", ["1 Ayr N*9", "1 Ayr S*9"]), chain) == ["1 town ?"]
+}
+
+test "the middle of a chain is blanked if both ends are locked" {
+  expect changed(sample("zip town county", ["1! Ayr N!", "1! Ayr S!"]), chain) == ["1 town ?"]
+}
+
+test "keeping the middle of a chain can cost far more than the cheapest repair" {
+  input = sample("zip town county", ["1*900 Ayr N*900", "1 Ayr S*900", "2 Ayr*900 S*900"])
+  expect changed(input, chain) == ["0 county S"]
+  expect cheapest.cost_of(Case { input, dependencies: declare(chain) }, 900) == 2
+}
+
 test "a dependency that is declared twice counts once" {
   input = sample("zip town county", ["1*50 Ayr*50 N", "1*50 Rye S*50"])
   expect changed(input, "{chain}, town town > county") == ["0 county S", "1 town Ayr"]
