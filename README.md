@@ -42,7 +42,7 @@ demo/main.stet does the same for a CSV file.
 | `repair_around_conflicts(input, dependencies)` | Returns a repair and those conflicts, which are the only violations that it leaves. |
 | `find_violations(input, dependencies)` | Lists the groups of rows that disagree, and changes nothing. |
 
-All three fail with `InvalidInput` for a repeated column name, a row of the wrong width or a dependency on a missing column. The repairs take an optional `Effort`, which trades time against cost.
+All three fail with `InvalidInput` for a repeated column name, a row of the wrong width or a dependency on a missing column. The repairs take an optional `Effort`, which trades time against cost. Raise its limits with care: with all of them lifted, a dozen rows can take ten seconds.
 
 ## What you get back
 | `change.kind()` | Meaning |

@@ -119,6 +119,8 @@ fn check_promises(case: Case, effort: Effort) {
 }
 
 test "the promises hold for any table, and any effort" (seed: u64, effort: Effort) {
+  // With every limit lifted, joint appeals try all that they can, which may take over 30 seconds.
+  set_time_limit(10m)
   check_promises(model.random_case(seed, max_rows: 12, max_columns: 6), effort)
 }
 
