@@ -89,6 +89,60 @@ test "conflicts among locked cells are reported" {
   expect repair(input, declare(chain)) fails LockedConflicts { conflicts }
 }
 
+// What `repair` says as it fails, or none if it succeeds.
+fn refusal(header: Str, rows: [Text], dependencies: Str) -> Text? {
+  _ = repair(sample(header, rows), declare(dependencies)) catch LockedConflicts(conflicts) {
+    return "{conflicts}"
+  }
+
+  none
+}
+
+const two_counties = `locked cells conflict: zip "1" has county "N" in row 0 but "S" in row 1`
+
+test "locked cells conflict through a chain, whatever is between them" {
+  (first, second) = each(("Ayr", "Ayr"), ("Ayr", "Rye"), ("?!", "?!"))
+  expect refusal("zip town county", ["1! {first} N!", "1! {second} S!"], chain) == two_counties
+}
+
+test "violations are only of declared dependencies" {
+  expect find_violations(sample("zip town county", ["1! ?! N!", "1! ?! S!"]), declare(chain)) == []
+}
+
+test "a conflict through a chain is listed, and the table is repaired around it" {
+  rows: List<Text> = ["1! Ayr N!", "1! Ayr S!", "2 Ely E", "2 Ely E", "2 Elly E"]
+  (found, conflicts) = repair_around_conflicts(sample("zip town county", rows), declare(chain))
+  expect "{LockedConflicts { conflicts }}" == two_counties
+  expect found.changes.map(change => "{change.row} {change.column} {change.after else "?"}")
+    == ["1 town ?", "4 town Ely"]
+}
+
+test "a conflict may span a longer chain" {
+  rows: List<Text> = ["1! Ayr N W!", "1! Ayr N E!"]
+  expect refusal("zip town county region", rows, "{chain}, county > region")
+    == `locked cells conflict: zip "1" has region "W" in row 0 but "E" in row 1`
+}
+
+test "a chain may start from several columns, if all are locked" {
+  header = "zip town street route"
+  dependencies = "zip > town, town street > route"
+  expect refusal(header, ["1! Ayr Elm! a!", "1! Ayr Elm! b!"], dependencies)
+    == `locked cells conflict: zip "1" with street "Elm" has route "a" in row 0 but "b" in row 1`
+  expect repair(sample(header, ["1! Ayr Elm! a!", "1! Ayr Elm b!"]), declare(dependencies)).cost()
+    == 1
+}
+
+test "a chain adds no conflict between rows that a declared dependency sets against each other" {
+  expect refusal("zip town county", ["1! Ayr! N!", "1! Rye! S!"], chain)
+    == `locked cells conflict: zip "1" has town "Ayr" in row 0 but "Rye" in row 1`
+  expect refusal("zip town county", ["1! Ayr N!", "1! Ayr S!"], "{chain}, zip > county")
+    == two_counties
+}
+
+test "a chain only starts from the same locked value" {
+  expect repair_towns(["1! Ayr N!", each("2! Ayr S!", "1 Ayr S!")]).cost() == 1
+}
+
 test "cells that were unknown stay unknown" {
   expect repair_towns(["1 Ayr N", "1 ? N", "? Ayr ?"]).changes == []
 }
