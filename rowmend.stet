@@ -40,10 +40,8 @@ LockedConflicts is Shown {
 pub fn repair(input: Table, dependencies: [Dependency], effort: Effort = Effort {}) -> Repair
     fails InvalidInput | LockedConflicts {
   claim (fails InvalidInput) == not is_well_formed(input, dependencies)
-  claim if fails LockedConflicts(_) {
-    any dependency in dependencies { has_locked_conflict(input, dependency) }
-  }
-
+  claim if fails LockedConflicts(_) { has_locked_conflict(input, dependencies) }
+  claim if succeeds { not has_locked_conflict(input, dependencies) }
   claim if fails LockedConflicts(refusal) {
     reports_violations(input, dependencies, refusal.conflicts, :locked_rows)
   }

@@ -49,17 +49,6 @@ pub spec fn obeys_where_unlocked(subject: Table, dependency: Dependency) -> Bool
   }
 }
 
-// Two rows break the dependency, and neither can be changed to mend that.
-pub spec fn has_locked_conflict(subject: Table, dependency: Dependency) -> Bool {
-  any a in subject.rows {
-    any b in subject.rows {
-      is_locked_for(subject.columns, dependency, a)
-        and is_locked_for(subject.columns, dependency, b)
-        and breaks(subject.columns, dependency, a, b)
-    }
-  }
-}
-
 // The columns have distinct names, the rows are full, and the dependencies name real columns.
 pub spec fn is_well_formed(input: Table, dependencies: [Dependency]) -> Bool {
   (every at, name in input.columns { not input.columns[..at].has(name) })
@@ -183,6 +172,70 @@ pub spec fn reports_violations(
   (every violation in violations {
     dependencies.has(violation.dependency) and is_real(subject, violation, scope)
   }) and every dependency in dependencies { misses_no_pair(subject, dependency, violations, scope) }
+}
+
+pub spec data Columns { positions: List<Int> }
+
+pub spec fn positions(columns: [Text], names: [Text]) -> [Int] {
+  names.map(name => position(columns, name))
+}
+
+// No dependency leads from these columns to another.
+pub spec fn is_closed(columns: [Text], dependencies: [Dependency], known: [Int]) -> Bool {
+  every dependency in dependencies {
+    if every name in dependency.from { known.has(position(columns, name)) } {
+      known.has(position(columns, dependency.to))
+    }
+  }
+}
+
+// A chain of dependencies leads from these columns to that one, since it's in every closed set that
+// has them.
+pub spec fn determines(columns: [Text], dependencies: [Dependency], from: [Int], to: Int) -> Bool {
+  opaque
+
+  every known: Columns {
+    if is_closed(columns, dependencies, known.positions)
+        and every column in from { known.positions.has(column) } {
+      known.positions.has(to)
+    }
+  }
+}
+
+pub spec fn locked_value(cells: [Cell], column: Int) -> Text? {
+  if is_locked_at(cells, column) { value_at(cells, column) } else { none }
+}
+
+pub spec fn share_lock(a: [Cell], b: [Cell], column: Int) -> Bool {
+  locked_value(a, column) is not none and locked_value(a, column) == locked_value(b, column)
+}
+
+pub spec fn locks_differ(a: [Cell], b: [Cell], column: Int) -> Bool {
+  locked_value(a, column) is not none
+    and locked_value(b, column) is not none
+    and locked_value(a, column) != locked_value(b, column)
+}
+
+pub spec fn shared_locks(a: [Cell], b: [Cell]) -> [Int] {
+  range_list(0, a.size).filter(column => share_lock(a, b, column))
+}
+
+// The locked cells of the two rows can't both be right.
+pub spec fn are_in_conflict(
+  columns: [Text],
+  dependencies: [Dependency],
+  a: [Cell],
+  b: [Cell],
+) -> Bool {
+  any column in 0..columns.size {
+    locks_differ(a, b, column) and determines(columns, dependencies, shared_locks(a, b), column)
+  }
+}
+
+pub spec fn has_locked_conflict(subject: Table, dependencies: [Dependency]) -> Bool {
+  any a in subject.rows {
+    any b in subject.rows { are_in_conflict(subject.columns, dependencies, a, b) }
+  }
 }
 
 // The rows have the same known key, and both know the `to` column.

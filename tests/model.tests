@@ -51,6 +51,41 @@ pub fn locked_clashes(input: Table, dependencies: [Dependency]) -> Set<Clash> {
   found
 }
 
+// Adds every column that a dependency determines from the columns so far, until there are no more.
+pub fn determined_by(start: [Text], dependencies: [Dependency]) -> Set<Text> {
+  var known = Set.of(start)
+  for _ in dependencies {
+    for dependency in dependencies {
+      if dependency.from.all(name => known.has(name)) { known.add(dependency.to) }
+    }
+  }
+
+  known
+}
+
+pub fn locked_value(input: Table, row: Size, name: Str) -> Text? {
+  cell = cell_at(input, row, name)
+  if cell.trust is :locked { cell.value } else { none }
+}
+
+// Every pair of rows whose locked cells can't both be right, both ways round.
+pub fn conflicting_rows(input: Table, dependencies: [Dependency]) -> Set<(Size, Size)> {
+  var found = Set<(Size, Size)>()
+  for a in 0..input.rows.size {
+    for b in 0..input.rows.size {
+      locked = input.columns.filter(name => {
+        locked_value(input, a, name) is not none and locked_value(input, b, name) is not none
+      })
+
+      same = locked.filter(name => locked_value(input, a, name) == locked_value(input, b, name))
+      known = determined_by(same, dependencies)
+      if locked.any(name => known.has(name) and not same.has(name)) { found.add((a, b)) }
+    }
+  }
+
+  found
+}
+
 pub fn connected_rows(input: Table, dependencies: [Dependency]) -> Set<Size> {
   var found = Set.of(clashes(input, dependencies).map(clash => clash.a))
   for _ in input.rows {
