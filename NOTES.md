@@ -10,12 +10,11 @@
   - It may overwrite a trusted cell. `1*900 Ayr N*900`, `1 Ayr S*900` and `2 Ayr*900 S*900` have N changed to S for 900. Blanking the first town would cost 1, and blanking the second zip as well would hide nothing.
 
   If hiding is fine, the search can take the cheaper repair. If it never is, the rule that no change is needless has to go.
-- **Do locked cells conflict through a chain?** `1! Ayr N!` and `1! Ayr S!` break no declared dependency by their locked cells alone. So no conflict is reported, and a town is blanked. The alternative is to report that no town could fit, and have `repair` fail.
 
 ## Rules that must always hold
 1. In my repaired table, no two rows with known values break a dependency that I declared.
 2. A cell that I locked never changes.
-3. If my locked cells alone break a dependency I'm told which, and nothing else stops a valid table from being repaired.
+3. If the locked cells of two rows can't both be right under my dependencies, I'm told which, and nothing else stops a valid table from being repaired.
 4. No value is invented: a replacement comes from the same column of my table.
 5. A row that isn't connected to any violation comes back as I gave it.
 6. Every change is listed, with evidence that I can check against the repaired table.
@@ -25,8 +24,8 @@
 - A cell only takes a value from a row that had it in the input, and that has the same key in the repaired table. A replacement doesn't support a second one, so that second cell becomes unknown.
 - Making a cell unknown costs the same as replacing it. At equal cost, fewer unknowns win, and then fewer changes.
 - A weight may be 0. Such a cell is free to change, but still only changes if it has to.
-- A locked conflict needs two rows whose cells are locked in all of a dependency's columns. If one of those cells isn't locked, it gives way.
-- Where locked rows conflict, `repair_around_conflicts` takes no side. Every other row of that group gets an unknown cell or leaves the group.
+- A conflict through a chain names its key columns in the table's order, and lists every row that has the key and the `to` cell locked. It's left out if the conflicts before it, of either kind, already set all of its pairs of rows against each other.
+- Where locked rows break a declared dependency, `repair_around_conflicts` takes no side. Every other row of that group gets an unknown cell or leaves the group. A conflict through a chain is only listed, and has no bearing on the repair.
 - A row that breaks no dependency itself may still change, if it's connected to one that does and that is cheaper.
 - A dependency with no `from` columns asks for one value in the whole column. One whose `to` is among its `from` columns always holds.
 - A dependency that is declared twice has its violations and conflicts listed twice.

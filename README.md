@@ -39,10 +39,17 @@ demo/main.stet does the same for a CSV file.
 | Call | What it does |
 |-|-|
 | `repair(input, dependencies)` | Returns the `repaired` table, its `changes` and their `cost()`. It fails with `LockedConflicts` if locked cells contradict each other. |
-| `repair_around_conflicts(input, dependencies)` | Returns a repair and those conflicts, which are the only violations that it leaves. |
-| `find_violations(input, dependencies)` | Lists the groups of rows that disagree, and changes nothing. |
+| `repair_around_conflicts(input, dependencies)` | Returns a repair and those conflicts. It leaves no violation that isn't among them. |
+| `find_violations(input, dependencies)` | Lists the groups of rows that break a declared dependency, and changes nothing. |
 
 All three fail with `InvalidInput` for a repeated column name, a row of the wrong width or a dependency on a missing column. The repairs take an optional `Effort`, which trades time against cost. Raise its limits with care: with all of them lifted, a dozen rows can take ten seconds.
+
+## When locks conflict
+Take the columns where two rows have the same locked, known value, and add every column that a dependency determines from those so far. The rows conflict if they have different locked, known values in one of these columns, whatever their other cells hold. So under zip -> town and town -> county, one locked zip can't have two locked counties:
+```text
+locked cells conflict: zip "1" has county "N" in row 0 but "S" in row 1
+```
+The conflicts of declared dependencies come first. Each further one has the dependency that its chain implies, with no key column to spare, and sets some new pair of rows against each other. **A contradiction that takes three or more rows to show isn't reported.**
 
 ## What you get back
 | `change.kind()` | Meaning |

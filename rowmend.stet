@@ -5,10 +5,11 @@ pub module
 
 import ./core/appeals
 import ./core/changes
+import ./core/conflicts as locks
 import ./core/promises {
   breaks, breaks_in_scope, has_locked_conflict, invents_nothing, is_justified, is_locked_for,
   is_well_formed, keeps_locked_cells, keeps_unconnected_rows, lists_changes, obeys, misses_no_pair,
-  obeys_where_unlocked, reports_violations,
+  obeys_where_unlocked, reports_conflicts, reports_violations,
 }
 import ./core/solver
 import ./core/tables
@@ -27,7 +28,8 @@ pub type Change = changes.Change
 pub type ChangeKind = changes.ChangeKind
 pub type Evidence = changes.Evidence
 
-// Locked cells contradict each other, so no repair exists. Each conflict lists only locked rows.
+// Locked cells contradict each other. Each conflict lists only locked rows, under a dependency that
+// was declared or that a chain of them implies.
 pub data LockedConflicts { conflicts: List<Violation> }
 
 LockedConflicts is Shown {
@@ -43,7 +45,7 @@ pub fn repair(input: Table, dependencies: [Dependency], effort: Effort = Effort 
   claim if fails LockedConflicts(_) { has_locked_conflict(input, dependencies) }
   claim if succeeds { not has_locked_conflict(input, dependencies) }
   claim if fails LockedConflicts(refusal) {
-    reports_violations(input, dependencies, refusal.conflicts, :locked_rows)
+    reports_conflicts(input, dependencies, refusal.conflicts)
   }
 
   claim if succeeds {
@@ -59,7 +61,7 @@ pub fn repair(input: Table, dependencies: [Dependency], effort: Effort = Effort 
   }
 
   rules = tables.rules_for(input, dependencies)
-  conflicts = violations.find(input, rules, :locked_rows)
+  conflicts = locks.find(input, rules)
   if not conflicts.is_empty() { fail LockedConflicts { conflicts } }
 
   found = solver.solve(input, rules, effort)
@@ -70,9 +72,9 @@ pub fn repair(input: Table, dependencies: [Dependency], effort: Effort = Effort 
   found
 }
 
-// Like `repair`, but returns the conflicts among locked cells and repairs everything else. They are
-// the only violations left. Any other row of such a group would contradict one side, so it gets an
-// unknown cell or leaves the group.
+// Like `repair`, but returns the conflicts among locked cells and repairs everything else. Those
+// of declared dependencies are the only violations left. Any other row of such a group would
+// contradict one side, so it gets an unknown cell or leaves the group.
 pub fn repair_around_conflicts(
   input: Table,
   dependencies: [Dependency],
@@ -83,9 +85,7 @@ pub fn repair_around_conflicts(
     every dependency in dependencies { obeys_where_unlocked(result.0.repaired, dependency) }
   }
 
-  claim if succeeds {
-    reports_violations(input, dependencies, result.1, :locked_rows)
-  }
+  claim if succeeds { reports_conflicts(input, dependencies, result.1) }
 
   // The caller is never handed a table with a violation that they weren't told of.
   claim if succeeds {
@@ -109,7 +109,7 @@ pub fn repair_around_conflicts(
 
   rules = tables.rules_for(input, dependencies)
   found = solver.solve(input, rules, effort)
-  conflicts = violations.find(input, rules, :locked_rows)
+  conflicts = locks.find(input, rules)
   prove every dependency in dependencies {
     misses_no_pair(found.repaired, dependency, conflicts, :all_rows)
   } by {

@@ -47,7 +47,8 @@ test "a row is moved into another group if a dependency says which" {
 }
 
 test "a cell is left unknown if no value fits between locked cells" {
-  expect lines(repair_towns(["1! Ayr! N!", "1! Rye S!"])) == [
+  input = sample("zip town county", ["1! Ayr! N!", "1! Rye S!"])
+  expect lines(repair_around_conflicts(input, declare(chain)).0) == [
     `row 1, town: "Rye" -> unknown, since zip "1" has town "Ayr" in row 0, but no supported value fits this row`,
   ]
 }

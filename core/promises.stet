@@ -238,6 +238,45 @@ pub spec fn has_locked_conflict(subject: Table, dependencies: [Dependency]) -> B
   }
 }
 
+// The declared dependencies lead from this one's key to its `to` column.
+pub spec fn is_implied(columns: [Text], dependencies: [Dependency], implied: Dependency) -> Bool {
+  determines(columns, dependencies, positions(columns, implied.from), position(columns, implied.to))
+}
+
+pub spec fn is_between(violation: Violation, a: Int, b: Int) -> Bool {
+  any one in violation.sides {
+    any other in violation.sides {
+      one.value != other.value and one.rows.has(a) and other.rows.has(b)
+    }
+  }
+}
+
+// The two rows are on different sides of some violation.
+pub spec fn opposes(violations: [Violation], a: Int, b: Int) -> Bool {
+  any violation in violations { is_between(violation, a, b) }
+}
+
+// Each conflict is true of the locked cells, and two rows are opposed just if they're in conflict.
+// If they break a declared dependency, they're listed under it.
+pub spec fn reports_conflicts(
+  subject: Table,
+  dependencies: [Dependency],
+  conflicts: [Violation],
+) -> Bool {
+  (every conflict in conflicts {
+    is_implied(subject.columns, dependencies, conflict.dependency)
+      and is_real(subject, conflict, :locked_rows)
+  })
+    and (every a, one in subject.rows {
+      every b, other in subject.rows {
+        opposes(conflicts, a, b) == are_in_conflict(subject.columns, dependencies, one, other)
+      }
+    })
+    and every dependency in dependencies {
+      misses_no_pair(subject, dependency, conflicts, :locked_rows)
+    }
+}
+
 // The rows have the same known key, and both know the `to` column.
 pub spec fn are_linked(columns: [Text], dependency: Dependency, a: [Cell], b: [Cell]) -> Bool {
   value_at(a, position(columns, dependency.to)) is not none

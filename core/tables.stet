@@ -145,6 +145,19 @@ pub fn Rule.is_locked_in(self, cells: [Cell]) -> Bool {
   cells[@to].trust is :locked and @from.all(column => cells[column].trust is :locked)
 }
 
+// Whether the locked cells of two rows are enough to break this rule.
+pub fn Rule.sets_against(self, a: [Cell], b: [Cell]) -> Bool {
+  are_other_locks(a[@to], b[@to]) and @from.all(column => are_same_lock(a[column], b[column]))
+}
+
+pub fn is_known_lock(cell: Cell) -> Bool { cell.trust is :locked and cell.value is not none }
+
+pub fn are_same_lock(a: Cell, b: Cell) -> Bool { is_known_lock(a) and a == b }
+
+pub fn are_other_locks(a: Cell, b: Cell) -> Bool {
+  is_known_lock(a) and is_known_lock(b) and a.value != b.value
+}
+
 // Returns the row's values in the `from` columns, or none if any of them is unknown.
 pub fn Rule.key_in(self, cells: [Cell]) -> List<Text>? {
   claim (result is not none) == @has_key(cells)

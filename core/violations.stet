@@ -37,7 +37,7 @@ pub fn find(input: Table, rules: [Rule], scope: Scope) -> List<Violation> {
   found
 }
 
-fn violations_of(input: Table, rule: Rule, scope: Scope) -> List<Violation> {
+pub fn violations_of(input: Table, rule: Rule, scope: Scope) -> List<Violation> {
   proved require rule.is_resolved_in(input.columns)
   claim every violation in result {
     violation.dependency == rule.declared and is_real(input, violation, scope)

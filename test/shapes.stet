@@ -60,7 +60,8 @@ fn random_effort(edit rng: random.Rng) -> Effort {
 fn changes_in(input: Table, dependencies: [Dependency], effort: Effort) -> Size {
   (found, conflicts) = rowmend.repair_around_conflicts(input, dependencies, effort)
   left = rowmend.find_violations(found.repaired, dependencies)
-  if left.size != conflicts.size or not left.all(violation => conflicts.has(violation)) {
+  declared = conflicts.filter(conflict => dependencies.has(conflict.dependency))
+  if left.size != declared.size or not left.all(violation => declared.has(violation)) {
     panic("only the locked conflicts should be left")
   }
 

@@ -62,7 +62,9 @@ test "the middle of a chain is blanked if the change at its start would then be 
 }
 
 test "the middle of a chain is blanked if both ends are locked" {
-  expect changed(sample("zip town county", ["1! Ayr N!", "1! Ayr S!"]), chain) == ["1 town ?"]
+  input = sample("zip town county", ["1! Ayr N!", "1! Ayr S!"])
+  (found, _) = rowmend.repair_around_conflicts(input, declare(chain))
+  expect found.repaired == sample("zip town county", ["1! Ayr N!", "1! ? S!"])
 }
 
 test "keeping the middle of a chain can cost far more than the cheapest repair" {
@@ -109,7 +111,7 @@ fn least_cost(input: Table, dependencies: [Dependency], limit: Int) -> Int {
 // Returns the cost of the package's repair and the least possible, unless locked cells conflict.
 fn costs(case: Case) -> (Int, Int)? {
   if not model.locked_clashes(case.input, case.dependencies).is_empty() { return none }
-  cost = rowmend.repair(case.input, case.dependencies).cost()
+  cost = rowmend.repair_around_conflicts(case.input, case.dependencies).0.cost()
   (cost, least_cost(case.input, case.dependencies, cost))
 }
 
@@ -164,7 +166,7 @@ test "no repair costs over twice the cheapest, but for a few that are known" {
   for seed in 0..5_000 {
     case = steep_case(u64(seed))
     if not model.locked_clashes(case.input, case.dependencies).is_empty() { continue }
-    cost = rowmend.repair(case.input, case.dependencies).cost()
+    cost = rowmend.repair_around_conflicts(case.input, case.dependencies).0.cost()
     least = cheapest.cost_of(case, cost)
     if cost > 2 * least { dear.push("seed {seed} costs {cost}, not {least}") }
   }

@@ -91,9 +91,9 @@ fn check_promises(case: Case, effort: Effort) {
 
   (found, conflicts) = rowmend.repair_around_conflicts(input, dependencies, effort)
   unavoidable = model.locked_clashes(input, dependencies)
-  expect pairs_in(conflicts) == unavoidable
+  expect pairs_in(conflicts.filter(each => dependencies.has(each.dependency))) == unavoidable
   expect clashes(found.repaired, dependencies) == unavoidable
-  if unavoidable.is_empty() {
+  if model.conflicting_rows(input, dependencies).is_empty() {
     expect rowmend.repair(input, dependencies, effort) == found
   } else {
     expect rowmend.repair(input, dependencies, effort) fails LockedConflicts { conflicts }

@@ -50,7 +50,7 @@ test "every change that lost to equal evidence is flagged as a tie" {
   for seed in 0..2_000 {
     case = case_with_twins(u64(seed))
     if not model.locked_clashes(case.input, case.dependencies).is_empty() { continue }
-    found = rowmend.repair(case.input, case.dependencies)
+    (found, _) = rowmend.repair_around_conflicts(case.input, case.dependencies)
     for change in found.changes {
       if not lost_to_its_equal(case, found.repaired, change) { continue }
       ties += 1

@@ -1,0 +1,27 @@
+// Finds the rows whose locked cells can't both be right, by one dependency or through a chain.
+
+import ./chains
+import ./tables { Rule, Table }
+import ./violations { Violation }
+
+// Those of the declared rules come first. Each later one sets some new pair against each other.
+pub fn find(input: Table, rules: [Rule]) -> List<Violation> {
+  var found = violations.find(input, rules, :locked_rows), earlier = copy rules
+  for rule in chains.implied_rules(input, rules) {
+    for conflict in violations.violations_of(input, rule, :locked_rows) {
+      if has_new_pair(input, earlier, rule, conflict) { found.push(conflict) }
+    }
+
+    earlier.push(rule)
+  }
+
+  found
+}
+
+fn has_new_pair(input: Table, earlier: [Rule], rule: Rule, conflict: Violation) -> Bool {
+  rows = conflict.sides.flat_map(side => side.rows)
+  rows.any(a => rows.any(b => {
+    rule.sets_against(input.rows[a], input.rows[b])
+      and not earlier.any(other => other.sets_against(input.rows[a], input.rows[b]))
+  }))
+}
