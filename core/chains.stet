@@ -1,12 +1,22 @@
 // Works out the rules that chains of dependencies imply between locked columns.
 
-import ./tables { Cell, Dependency, Rule, Table, are_other_locks, are_same_lock, is_known_lock }
+import ./keys { keys_by_column }
+import ./tables { Cell, Dependency, Rule, Table, are_other_locks, are_same_lock }
 
-// Returns enough implied rules that any two rows in conflict break one, or else a declared rule.
-pub fn implied_rules(input: Table, rules: [Rule]) -> List<Rule> {
-  rows = List<Size>
-    .filled_by(input.rows.size, row => row)
-    .filter(row => input.rows[row].any(is_known_lock))
+// Returns enough implied rules that any two of these rows that are in conflict break one, or else a
+// declared rule.
+pub fn implied_rules(input: Table, rules: [Rule], rows: [Size]) -> List<Rule> {
+  keys = keys_by_column(input, rules, rows) else return rules_between_pairs(input, rules, rows)
+  var found = List<Rule>()
+  for to, its_keys in keys {
+    for key in its_keys { found.push(shortest_rule(input, rules, key.sorted(), to)) }
+  }
+
+  found
+}
+
+// Where the keys outnumber the rows, it's quicker to compare every two rows than to try every key.
+fn rules_between_pairs(input: Table, rules: [Rule], rows: [Size]) -> List<Rule> {
   var found = List<Rule>()
   for at, row in rows {
     a = input.rows[row]

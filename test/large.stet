@@ -2,7 +2,7 @@
 // The first argument, if there is one, is the number of rows.
 
 import random
-import rowmend { Cell, Dependency, Repair, Table }
+import rowmend { Cell, Dependency, Repair, Table, Violation }
 
 fn depends(to: Str, from: [Text]) -> Dependency { Dependency { from: copy from, to } }
 
@@ -16,7 +16,7 @@ fn locked(value: Str) -> Cell { Cell { value, trust: :locked } }
 
 fn timed(name: Str, input: Table, dependencies: [Dependency]) -> Repair {
   start = Clock.monotonic()
-  found = rowmend.repair(input, dependencies)
+  (found, _) = rowmend.repair_around_conflicts(input, dependencies)
   took = Clock.monotonic() - start
   Console.print("{name}: {found.changes.size} changes that cost {found.cost()}, in {took}")
   if not rowmend.find_violations(found.repaired, dependencies).is_empty() {
@@ -88,7 +88,8 @@ fn zigzag(height: Size) {
 }
 
 // Each row has one wrong cell, and the row that supports its correction comes after it and has to
-// be corrected first. The wrong cell moves round a ring of four columns.
+// be corrected first. The wrong cell moves round a ring of four columns, and the locks conflict
+// through it.
 fn relay(height: Size) {
   unknown = Cell { value: none }
   var rows = List.filled_by(height, step => {
@@ -121,6 +122,47 @@ fn noise(name: Str, height: Size, width: Size) {
   _ = timed(name, Table { columns, rows }, ring_of(columns))
 }
 
+fn conflicts_in(name: Str, input: Table, dependencies: [Dependency]) -> List<Violation> {
+  start = Clock.monotonic()
+  (_, conflicts) = rowmend.repair_around_conflicts(input, dependencies)
+  Console.print("{name}: {conflicts.size} conflicts, in {Clock.monotonic() - start}")
+  conflicts
+}
+
+// Both ends of a chain are locked. A zip has twenty rows, and one zip in five has a wrong county.
+fn locked_ends(height: Size) {
+  rows = List<List<Cell>>.filled_by(height, row => {
+    [
+      locked("{row / 20}"),
+      cell("{row / 80}"),
+      locked(if row % 100 == 99 { "x" } else { "{row / 320}" }),
+    ]
+  })
+
+  conflicts = conflicts_in("locked ends", Table { columns: ["zip", "town", "county"], rows }, [
+    depends("town", ["zip"]),
+    depends("county", ["town"]),
+  ])
+
+  if conflicts.size != height / 100 { panic("each wrong county should be a conflict") }
+}
+
+// Each of thirty columns follows from either of two locked ones, and together they determine the
+// last. That gives it 2^30 keys, which no search could list.
+fn many_keys(height: Size) {
+  middles = List.filled_by(30, at => "m{at}")
+  columns = middles.flat_map(name => ["{name}a", "{name}b", name]) + ["end"]
+  rows = List.filled_by(height, row => {
+    middles.flat_map(_ => [locked("{row / 2}"), locked("{row / 2}"), cell("{row / 2}")])
+      + [locked("{row}")]
+  })
+
+  dependencies = middles.flat_map(name => [depends(name, ["{name}a"]), depends(name, ["{name}b"])])
+  conflicts =
+    conflicts_in("many keys", Table { columns, rows }, dependencies + [depends("end", middles)])
+  if conflicts.size != height / 2 { panic("each pair of rows should have one conflict") }
+}
+
 // Ten times the rows would take a hundred times as long if the time grew as their square. The limit
 // leaves room for cache misses and a busy machine.
 fn check_growth<E>(height: Size, repair_shape: fn(Size) fails E) {
@@ -143,6 +185,8 @@ fn main() {
   check_growth(height, one_group)
   check_growth(height, zigzag)
   check_growth(height, relay)
+  check_growth(height, locked_ends)
   check_growth(height / 10, rows => noise("noise", rows, 4))
   check_growth(height / 200, rows => noise("wide noise", rows, 30))
+  many_keys(500)
 }
