@@ -147,6 +147,25 @@ fn locked_ends(height: Size) {
   if conflicts.size != height / 100 { panic("each wrong county should be a conflict") }
 }
 
+// One zip has a locked county for each row. Their towns differ too, so the chain has nothing to
+// add, though it takes all the pairs to show that. A second zip's last row has no locked town.
+fn one_conflict(height: Size) {
+  var rows = List<List<Cell>>.filled_by(height, row => {
+    [locked("{2 * row / height}"), locked("t{row}"), locked("c{row}")]
+  })
+
+  rows.push([locked("1"), cell("t"), locked("c0")])
+  conflicts = conflicts_in("one conflict", Table { columns: ["zip", "town", "county"], rows }, [
+    depends("town", ["zip"]),
+    depends("county", ["town"]),
+  ])
+
+  if conflicts.map(conflict => "{conflict.key[0]} {conflict.dependency.to}")
+      != ["0 town", "1 town", "1 county"] {
+    panic("only the second zip should have a conflict through the chain")
+  }
+}
+
 // Each of thirty columns follows from either of two locked ones, and together they determine the
 // last. That gives it 2^30 keys, which no search could list.
 fn many_keys(height: Size) {
@@ -186,6 +205,7 @@ fn main() {
   check_growth(height, zigzag)
   check_growth(height, relay)
   check_growth(height, locked_ends)
+  check_growth(height, one_conflict)
   check_growth(height / 10, rows => noise("noise", rows, 4))
   check_growth(height / 200, rows => noise("wide noise", rows, 30))
   many_keys(500)
