@@ -56,7 +56,6 @@ test "a contradiction isn't hidden by blanking the middle of a chain" {
   expect changed(input, chain) == ["1 county N"]
 }
 
-// The next three are the examples in NOTES.md's open questions, whose answers may change them.
 test "the middle of a chain is blanked if the change at its start would then be needless" {
   expect changed(sample("zip town county", ["1 Ayr N*9", "1 Ayr S*9"]), chain) == ["1 town ?"]
 }
@@ -67,10 +66,16 @@ test "the middle of a chain is blanked if both ends are locked" {
   expect found.repaired == sample("zip town county", ["1! Ayr N!", "1! ? S!"])
 }
 
-test "keeping the middle of a chain can cost far more than the cheapest repair" {
-  input = sample("zip town county", ["1*900 Ayr N*900", "1 Ayr S*900", "2 Ayr*900 S*900"])
-  expect changed(input, chain) == ["0 county S"]
-  expect cheapest.cost_of(Case { input, dependencies: declare(chain) }, 900) == 2
+// Repairs the rows under the chain, and returns the cost. The one "N" has to stay.
+fn cost_of_keeping_n(rows: [Text]) -> Int {
+  found = rowmend.repair(sample("zip town county", rows), declare(chain))
+  expect found.changes.all(change => change.before != "N")
+  found.cost()
+}
+
+test "a trusted cell is spared where cheap ones in the middle of a chain would do" {
+  expect cost_of_keeping_n(["1*900 Ayr N*900", "1 Ayr S*900", "2 Ayr*900 S*900"]) <= 2
+  expect cost_of_keeping_n(["2 Ayr*100 S*100", "1*100 Ayr N*100", "1*100 Ayr*5 S"]) <= 7
 }
 
 test "a dependency that is declared twice counts once" {
@@ -146,6 +151,9 @@ test "the model finds the cheapest repair, and doesn't blank the middle of a cha
 
   input = sample("zip town county", ["1*9 Ayr N*8", "1*9 Ayr S*7"])
   expect cheapest.cost_of(Case { input, dependencies: declare(chain) }, 99) == 7
+
+  trusted = sample("zip town county", ["1*900 Ayr N*900", "1 Ayr S*900", "2 Ayr*900 S*900"])
+  expect cheapest.cost_of(Case { input: trusted, dependencies: declare(chain) }, 900) == 2
 }
 
 // Gives a random table weights that are far apart, so that a wrong choice shows.
