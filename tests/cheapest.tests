@@ -1,6 +1,7 @@
 // Finds the least that a repair could cost under the rules in NOTES.md, by trying sets of cells.
 // Nothing here calls the package's code.
 
+import rowmend { Repair }
 import ./model { Case, column_of }
 
 data Spot { row: Size, column: Size }
@@ -21,6 +22,13 @@ fn can_be_filled(case: Case, freed: [Spot]) -> Bool {
   }
 
   true
+}
+
+// Whether no values could ever be filled in for the cells that a repair made unknown.
+pub fn hides_contradiction(found: Repair, case: Case) -> Bool {
+  blanked = found.changes.filter(change => change.after is none)
+    .map(change => Spot { row: change.row, column: column_of(case.input, change.column) })
+  not can_be_filled(Case { input: found.repaired, dependencies: case.dependencies }, blanked)
 }
 
 // Tries each of a set of cells that can't all be kept, unless it costs `limit` or more.

@@ -185,6 +185,33 @@ test "no repair costs over twice the cheapest, but for a few that are known" {
     == ["seed 1601 costs 404, not 43", "seed 2272 costs 24, not 6", "seed 4368 costs 23, not 7"]
 }
 
+// Three to five rows under the chain, with weights of 1, 5 and 100.
+fn chain_case(seed: u64) -> Case {
+  var rng = random.new(seed)
+  variety = 2 + rng.below(2)
+  rows = List<Text>.filled_by(3 + rng.below(3), _ => {
+    List.filled_by(3, _ => "{rng.below(variety)}*{[1, 5, 100][rng.below(3)]}").join(" ")
+  })
+
+  Case { input: sample("zip town county", rows), dependencies: declare(chain) }
+}
+
+test "under a chain, no repair costs over twice the cheapest, and hiding stays rare" {
+  set_time_limit(5m)
+  var repairs = 0, hiding = 0, dear = List<Int>()
+  for seed in 0..20_000 {
+    case = chain_case(u64(seed))
+    found = rowmend.repair(case.input, case.dependencies)
+    if found.changes.is_empty() { continue }
+    repairs += 1
+    if cheapest.hides_contradiction(found, case) { hiding += 1 }
+    if found.cost() > 2 * cheapest.cost_of(case, found.cost()) { dear.push(seed) }
+  }
+
+  expect hiding * 100 <= repairs * 12
+  expect dear == []
+}
+
 test "three rows that two dependencies pull apart get the cheapest repair, whatever their weights" {
   set_time_limit(120s)
   var case = Case {
