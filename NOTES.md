@@ -1,15 +1,7 @@
 # Notes
 
 ## Open questions
-- **What if locked cells contradict each other?** Then no table can both keep them and obey the dependencies. `repair` fails and lists the conflicts. `repair_around_conflicts` lists them too, and repairs the rest.
-- **What if the evidence is tied?** The earliest row's value wins, unless another is cheaper under the other dependencies. Either way the change is flagged as a tie. Making both sides unknown would avoid the guess, at twice the cost.
-- **What does "connected to a violation" mean?** Two rows are linked if a dependency compares them: they have the same known values in its `from` columns, and both know its `to` column. A row is connected if a chain of links leads to a row that breaks a dependency. So one broad dependency, such as country -> currency, can connect every row. The narrower reading would protect each row that breaks nothing itself, at a higher cost.
-- **What supports a value?** Only a declared dependency, read from left to right. A row that leaves its postal code's group gets an unknown code, even if its town appears with just one other code, unless something is declared to determine the code.
-- **May an unknown hide a contradiction?** With zip -> town and town -> county, two rows with one zip and two counties obey both rules once a town is blanked, though no town could ever be filled in. The search tries to change the zip or the county instead, and that goes wrong in both directions. (`*9` is a weight, and `!` a lock.)
-  - It may hide one anyway, as when the other change would then be needless. `1 Ayr N*9` and `1 Ayr S*9` lose just a town. That happens in 2 to 4% of repairs of small random tables, and in about 13% under this chain with uneven weights.
-  - It may overwrite a trusted cell. `1*900 Ayr N*900`, `1 Ayr S*900` and `2 Ayr*900 S*900` have N changed to S for 900. Blanking the first town would cost 1, and blanking the second zip as well would hide nothing.
-
-  If hiding is fine, the search can take the cheaper repair. If it never is, the rule that no change is needless has to go.
+None.
 
 ## Rules that must always hold
 1. In my repaired table, no two rows with known values break a dependency that I declared.
@@ -18,8 +10,13 @@
 4. No value is invented: a replacement comes from the same column of my table.
 5. A row that isn't connected to any violation comes back as I gave it.
 6. Every change is listed, with evidence that I can check against the repaired table.
+7. No change is needless: with that one old value back, the table would break a dependency.
 
 ## Other rules
+- If the evidence is tied, the earliest row's value wins, unless another is cheaper under the other dependencies. Either way the change is flagged as a tie.
+- Two rows are linked if a dependency compares them: they have the same known values in its `from` columns, and both know its `to` column. A row is "connected to a violation" if a chain of links leads to a row that breaks a dependency. So one broad dependency, such as country -> currency, can connect every row.
+- Only a declared dependency supports a value, read from left to right. A row that leaves its postal code's group gets an unknown code, even if its town appears with just one other code, unless something is declared to determine the code.
+- An unknown may hide a contradiction, but that isn't to become the usual repair. Under zip -> town and town -> county, about 11% of small repairs with uneven weights hide one, and it should stay near that. The search counts what it hides at the cost of mending it, so `1*9 Ayr N*9` and `1*9 Ayr S*9` have a county changed, and keep their towns. (`*9` is a weight.) But `1 Ayr N*9` and `1 Ayr S*9` lose just a town, since any other change would then be needless.
 - A cell that is unknown in the input stays unknown, even if a dependency could fill it.
 - A cell only takes a value from a row that had it in the input, and that has the same key in the repaired table. A replacement doesn't support a second one, so that second cell becomes unknown.
 - Making a cell unknown costs the same as replacing it. At equal cost, fewer unknowns win, and then fewer changes.

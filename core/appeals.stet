@@ -2,7 +2,8 @@
 // costs.
 //
 // An appeal gives one group another value, and plans again for every row that reads that verdict.
-// It stands only if those rows' total score goes down, so appeals can't go round in circles.
+// It stands only if those rows' total score goes down, with any charge for a contradiction that it
+// hides, so appeals can't go round in circles.
 
 part joint_appeals
 
@@ -160,7 +161,11 @@ fn Settlement.rivals(self, group: Size, rows: [Size]) -> List<Value?> {
   }
 
   sure_loss = @sure_loss(group)
-  hopes.retain((value, hope) => hope >= sure_loss and @may_settle_on(group, value))
+  hopes.retain((value, hope) => {
+    if hope < sure_loss { return false }
+    value is not none or (@surcharge(group, value) is some(extra) and hope >= sure_loss + extra)
+  })
+
   hopes.keys().sorted_by(value => -hopes[value])
 }
 
@@ -170,8 +175,9 @@ fn Settlement.appeal(edit self, group: Size, rival: Value?, rows: [Size]) -> Boo
   proved require every member in @grid.groups[group].members { rows.has(member) }
   claim @is_sound() and not @verdicts[group].is_final
 
+  surcharge = @surcharge(group, rival) else return false
   standing = replace(edit @verdicts[group].value, rival)
-  var before = Score {}, after = Score {}, new_plans = List<Plan>()
+  var before = Score {}, after = Score { cost: surcharge }, new_plans = List<Plan>()
   for row in rows { before = before.plus(@plans[row].score) }
   for at, row in rows {
     invariant new_plans.size == at
@@ -201,8 +207,12 @@ fn Settlement.appeal(edit self, group: Size, rival: Value?, rows: [Size]) -> Boo
   true
 }
 
-// A group with no value has its members blank the cell. If they differ further down the chain, that
-// would hide their contradiction and not mend it.
-fn Settlement.may_settle_on(self, group: Size, value: Value?) -> Bool {
-  value is not none or not @grid.splits_further_on(@grid.groups[group])
+// A group with no value has its members blank the cell, which may hide a contradiction further down
+// the chain. That's charged as if it were mended, so hiding is no bargain in itself. Returns how
+// much this value would raise the charge, or none if what it hides can't be mended.
+fn Settlement.surcharge(self, group: Size, value: Value?) -> Int? {
+  was_blank = @verdicts[group].value is none
+  if was_blank == (value is none) { return 0 }
+  cost = try @grid.cost_of_hidden(@grid.groups[group])
+  if was_blank { -cost } else { cost }
 }

@@ -177,14 +177,41 @@ pub fn Grid.cost_of_losing(self, group: Group, member: Size) -> Int? {
   least
 }
 
-// Whether the members that would rather give up the `to` cell than leave the group differ in a
-// column that it helps to determine.
-pub fn Grid.splits_further_on(self, group: Group) -> Bool {
-  to = @rules[group.rule].to
-  staying = group.members.filter(member => @weight(member, to) == @cost_of_losing(group, member))
-  @rules.any(next => {
-    if not next.from.has(to) { return false }
-    values = staying.filter_map(member => @row(member)[next.to])
-    values.any(value => value != values[0])
-  })
+// Members that give up the `to` cell and keep their key may differ in a column that it helps to
+// determine, and the unknown then hides that. Returns what it would cost to mend those
+// contradictions, or none if locks forbid it.
+pub fn Grid.cost_of_hidden(self, group: Group) -> Int? {
+  rule = @rules[group.rule]
+  staying =
+    group.members.filter(member => @weight(member, rule.to) == @cost_of_losing(group, member))
+  var total = 0
+  for next in @rules {
+    if not next.from.has(rule.to) { continue }
+    others = next.from.filter(column => column != rule.to)
+    compared = staying.filter(member => {
+      @row(member)[next.to] is not none and others.all(column => @row(member)[column] is not none)
+    })
+
+    for _, members in compared.group_by(member => others.map(column => @row(member)[column])) {
+      total += try @cost_of_agreeing(members, rule.from[..] + others, next.to)
+    }
+  }
+
+  total
+}
+
+// What it costs for all but one side to give up the `to` cell, or else a cell of the key.
+fn Grid.cost_of_agreeing(self, rows: [Size], key: [Size], to: Size) -> Int? {
+  columns = [to] + key
+  var costs = List<Int>(), locked_sides = 0
+  for _, side in rows.group_by(row => @row(row)[to]) {
+    ways = side.filter_map(row => columns.filter_map(column => @weight(row, column)).min())
+    if ways.size == side.size { costs.push(ways.sum()) } else { locked_sides += 1 }
+  }
+
+  match locked_sides {
+    0 => costs.sum() - (costs.max() else panic("there is a row"))
+    1 => costs.sum()
+    else => none
+  }
 }

@@ -52,16 +52,16 @@ fn Settlement.appeal_jointly(edit self, joint: Joint, groups_left: Size) -> Bool
     if @joint_tries >= @effort.joint_tries { break }
     if @verdicts[group].is_final or joint.overturned.has(group) { continue }
     if @grid.groups[group].members.size > @effort.joint_group_size { continue }
-    if not @may_settle_on(group, wanted) { continue }
+    surcharge = @surcharge(group, wanted) else continue
 
     rows = @readers(group)
     @joint_tries += rows.size
     newly_at_stake = rows.sum(row => if joint.rows.has(row) { 0 } else { @plans[row].score.cost })
-    hope = joint.hope + newly_at_stake - @sure_loss(group)
+    hope = joint.hope + newly_at_stake - @sure_loss(group) - surcharge
     if hope <= 0 or @is_out_of_tries(rows) { continue }
 
     standing = @verdicts[group].value
-    rise = joint.rise + @overturn(group, wanted)
+    rise = joint.rise + surcharge + @overturn(group, wanted)
     overturned = [group] + joint.overturned[..]
     next = Joint { rows: Set.of(rows).union(joint.rows), overturned, rise, hope }
 

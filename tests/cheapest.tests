@@ -26,7 +26,8 @@ fn can_be_filled(case: Case, freed: [Spot]) -> Bool {
 
 // Whether no values could ever be filled in for the cells that a repair made unknown.
 pub fn hides_contradiction(found: Repair, case: Case) -> Bool {
-  blanked = found.changes.filter(change => change.after is none)
+  blanked = found.changes
+    .filter(change => change.after is none)
     .map(change => Spot { row: change.row, column: column_of(case.input, change.column) })
   not can_be_filled(Case { input: found.repaired, dependencies: case.dependencies }, blanked)
 }

@@ -181,8 +181,7 @@ test "no repair costs over twice the cheapest, but for a few that are known" {
 
   // The search is a heuristic. The first of these runs out of `appeal_tries_per_row`, and no appeal
   // leads out of the others. Strike one when the search improves, but treat a new one as a bug.
-  expect dear
-    == ["seed 1601 costs 404, not 43", "seed 2272 costs 24, not 6", "seed 4368 costs 23, not 7"]
+  expect dear == ["seed 1601 costs 404, not 43", "seed 2272 costs 24, not 6"]
 }
 
 // Three to five rows under the chain, with weights of 1, 5 and 100.
