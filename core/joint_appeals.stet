@@ -50,7 +50,10 @@ fn Settlement.appeal_jointly(edit self, joint: Joint, groups_left: Size) -> Bool
 
     Objection { group, wanted } = objection
     if @joint_tries >= @effort.joint_tries { break }
-    if @verdicts[group].is_final or joint.overturned.has(group) { continue }
+    if @verdicts[group].is_final { continue }
+
+    // A row only asks for no value once its group has the row's own, which may take an appeal.
+    if joint.overturned.has(group) and wanted is not none { continue }
     if @grid.groups[group].members.size > @effort.joint_group_size { continue }
     surcharge = @surcharge(group, wanted) else continue
 

@@ -78,6 +78,12 @@ test "a trusted cell is spared where cheap ones in the middle of a chain would d
   expect cost_of_keeping_n(["2 Ayr*100 S*100", "1*100 Ayr N*100", "1*100 Ayr*5 S"]) <= 7
 }
 
+test "a row that is outvoted in one group can give up its cheap cell to stay out of another" {
+  // Row 0 can't take Rye without losing N, and can't keep Ayr either.
+  rows: List<Text> = ["1*100 Ayr N*100", "2*5 Ayr*100 S*100", "1*5 Rye*100 E*100"]
+  expect cost_of_keeping_n(rows) == 1
+}
+
 test "a dependency that is declared twice counts once" {
   input = sample("zip town county", ["1*50 Ayr*50 N", "1*50 Rye S*50"])
   expect changed(input, "{chain}, town town > county") == ["0 county S", "1 town Ayr"]
@@ -168,7 +174,7 @@ fn steep_case(seed: u64) -> Case {
   case
 }
 
-test "no repair costs over twice the cheapest, but for a few that are known" {
+test "no repair costs over twice the cheapest, but for one that is known" {
   set_time_limit(120s)
   var dear = List<Text>()
   for seed in 0..5_000 {
@@ -179,9 +185,9 @@ test "no repair costs over twice the cheapest, but for a few that are known" {
     if cost > 2 * least { dear.push("seed {seed} costs {cost}, not {least}") }
   }
 
-  // The search is a heuristic. The first of these runs out of `appeal_tries_per_row`, and no appeal
-  // leads out of the others. Strike one when the search improves, but treat a new one as a bug.
-  expect dear == ["seed 1601 costs 404, not 43", "seed 2272 costs 24, not 6"]
+  // The search is a heuristic, and this one runs out of `appeal_tries_per_row`. Strike it when the
+  // search improves, but treat a new one as a bug.
+  expect dear == ["seed 1601 costs 404, not 43"]
 }
 
 // Three to five rows under the chain, with weights of 1, 5 and 100.
