@@ -7,9 +7,9 @@ import ./core/appeals
 import ./core/changes
 import ./core/conflicts as locks
 import ./core/promises {
-  breaks, breaks_in_scope, has_locked_conflict, invents_nothing, is_justified, is_locked_for,
-  is_well_formed, keeps_locked_cells, keeps_unconnected_rows, lists_changes, obeys, misses_no_pair,
-  obeys_where_unlocked, reports_conflicts, reports_violations,
+  are_in_conflict, opposes, breaks, breaks_in_scope, has_locked_conflict, invents_nothing,
+  is_justified, is_locked_for, is_well_formed, keeps_locked_cells, keeps_unconnected_rows,
+  lists_changes, obeys, misses_no_pair, obeys_where_unlocked, reports_conflicts, reports_violations,
 }
 import ./core/solver
 import ./core/tables
@@ -62,7 +62,10 @@ pub fn repair(input: Table, dependencies: [Dependency], effort: Effort = Effort 
 
   rules = tables.rules_for(input, dependencies)
   conflicts = locks.find(input, rules)
-  if not conflicts.is_empty() { fail LockedConflicts { conflicts } }
+  if not conflicts.is_empty() {
+    proof listed_conflict_is_real(input, dependencies, conflicts)
+    fail LockedConflicts { conflicts }
+  }
 
   found = solver.solve(input, rules, effort)
   prove every dependency in dependencies { obeys(found.repaired, dependency) } by {
@@ -139,4 +142,15 @@ proof fn only_conflicts_remain(
   require misses_no_pair(input, dependency, conflicts, :locked_rows)
   claim misses_no_pair(output, dependency, conflicts, :all_rows)
   claim if conflicts.is_empty() { obeys(output, dependency) }
+}
+
+// The first rows of a conflict's first two sides are opposed.
+proof fn listed_conflict_is_real(input: Table, dependencies: [Dependency], conflicts: [Violation]) {
+  require reports_conflicts(input, dependencies, conflicts) and conflicts.size > 0
+  claim has_locked_conflict(input, dependencies)
+
+  spec a = conflicts[0].sides[0].rows[0]
+  spec b = conflicts[0].sides[1].rows[0]
+  prove opposes(conflicts, a, b)
+  prove are_in_conflict(input.columns, dependencies, input.rows[a], input.rows[b])
 }

@@ -1,67 +1,144 @@
 // Works out the rules that chains of dependencies imply between locked columns.
 
-import ./keys { keys_by_column }
+import ./closure { are_rules_of, declared, determined_by, is_within, leads_to, more_leads_there }
+import ./keys { has_key_within, keys_by_column }
+import ./promises { are_in_conflict, locks_differ, share_lock, shared_locks }
 import ./tables { Cell, Dependency, Rule, Table, are_other_locks, are_same_lock }
 
-// Returns enough implied rules that any two of these rows that are in conflict break one, or else a
-// declared rule.
+pub spec fn follows_from(input: Table, rules: [Rule], rule: Rule) -> Bool {
+  rule.is_resolved_in(input.columns) and leads_to(input, rules, rule.from, rule.to)
+}
+
+pub spec fn any_opposes(rules: [Rule], a: [Cell], b: [Cell]) -> Bool {
+  any rule in rules { rule.opposes(a, b) }
+}
+
+// If the rows are in conflict, they break a declared rule or an implied one.
+pub spec fn is_caught(input: Table, rules: [Rule], implied: [Rule], a: Size, b: Size) -> Bool {
+  if a < input.rows.size
+      and b < input.rows.size
+      and are_in_conflict(input.columns, declared(rules), input.rows[a], input.rows[b]) {
+    any_opposes(rules, input.rows[a], input.rows[b])
+      or any_opposes(implied, input.rows[a], input.rows[b])
+  }
+}
+
+pub spec fn catches_all(input: Table, rules: [Rule], implied: [Rule], rows: [Size]) -> Bool {
+  every a in rows {
+    every b in rows { is_caught(input, rules, implied, a, b) }
+  }
+}
+
+// Returns enough implied rules to catch every conflict among these rows.
 pub fn implied_rules(input: Table, rules: [Rule], rows: [Size]) -> List<Rule> {
+  proved require are_rules_of(input, rules) and every row in rows { row < input.rows.size }
+  claim every rule in result { follows_from(input, rules, rule) }
+  claim catches_all(input, rules, result, rows)
+
   keys = keys_by_column(input, rules, rows) else return rules_between_pairs(input, rules, rows)
   var found = List<Rule>()
   for to, its_keys in keys {
-    for key in its_keys { found.push(shortest_rule(input, rules, key.sorted(), to)) }
+    invariant every rule in found { follows_from(input, rules, rule) }
+    invariant every done in 0..to {
+      every key in keys[done] { has_rule_within(found, key, done) }
+    }
+
+    for at, key in its_keys {
+      invariant every rule in found { follows_from(input, rules, rule) }
+      invariant every done in 0..to {
+        every each in keys[done] { has_rule_within(found, each, done) }
+      }
+
+      invariant every each in its_keys[..at] { has_rule_within(found, each, to) }
+
+      found.push(shortest_rule(input, rules, key, to))
+    }
   }
 
   found
+}
+
+spec fn has_rule_within(rules: [Rule], key: [Size], to: Int) -> Bool {
+  any rule in rules { rule.to == to and is_within(rule.from, key) }
 }
 
 // Where the keys outnumber the rows, it's quicker to compare every two rows than to try every key.
 fn rules_between_pairs(input: Table, rules: [Rule], rows: [Size]) -> List<Rule> {
+  proved require are_rules_of(input, rules)
+  claim every rule in result { follows_from(input, rules, rule) }
+  claim catches_all(input, rules, result, rows)
+
   var found = List<Rule>()
   for at, row in rows {
+    invariant every rule in found { follows_from(input, rules, rule) }
+    invariant catches_all(input, rules, found, rows[..at])
+
     a = input.rows[row]
-    for earlier in rows[..at] {
-      b = input.rows[earlier]
+    for next, partner in rows[..at] {
+      invariant every rule in found { follows_from(input, rules, rule) }
+      invariant catches_all(input, rules, found, rows[..at])
+      invariant every other in rows[..next] { is_caught(input, rules, found, row, other) }
+
+      b = input.rows[partner]
       if rules.any(rule => rule.sets_against(a, b)) { continue }
       if found.any(rule => rule.sets_against(a, b)) { continue }
       if rule_between(input, rules, a, b) is some(rule) { found.push(rule) }
+    }
+
+    prove every other in rows[..at] { is_caught(input, rules, found, other, row) } by {
+      is_caught_both_ways(input, rules, found, row, other)
     }
   }
 
   found
 }
 
+proof fn is_caught_both_ways(input: Table, rules: [Rule], implied: [Rule], a: Size, b: Size) {
+  require are_rules_of(input, rules) and is_caught(input, rules, implied, a, b)
+  claim is_caught(input, rules, implied, b, a)
+
+  if a < input.rows.size and b < input.rows.size {
+    prove shared_locks(input.rows[a], input.rows[b]) == shared_locks(input.rows[b], input.rows[a])
+  }
+}
+
 // Returns an implied rule that the locked cells of two rows break, if there is one.
 fn rule_between(input: Table, rules: [Rule], a: [Cell], b: [Cell]) -> Rule? {
+  proved require are_rules_of(input, rules) and a.size == input.columns.size and b.size == a.size
+  claim match result {
+    some(rule) => follows_from(input, rules, rule) and rule.opposes(a, b)
+    none => not are_in_conflict(input.columns, declared(rules), a, b)
+  }
+
   same = List<Size>
     .filled_by(a.size, column => column)
     .filter(column => are_same_lock(a[column], b[column]))
-  known = determined_by(rules, same).keys()
+  prove every column in shared_locks(a, b) { same.has(column) }
+  prove every column in 0..a.size {
+    if leads_to(input, rules, shared_locks(a, b), column) { leads_to(input, rules, same, column) }
+  } by {
+    more_leads_there(input, rules, shared_locks(a, b), same, column)
+  }
+
+  known = determined_by(input, rules, same).keys()
   to = try known.first_where(column => are_other_locks(a[column], b[column]))
   shortest_rule(input, rules, same, to)
 }
 
-// Drops each column of the key that the chain can do without.
+// Puts the key in the table's order, and drops each column that the chain can do without.
 fn shortest_rule(input: Table, rules: [Rule], key: [Size], to: Size) -> Rule {
-  var from = copy key
+  proved require are_rules_of(input, rules) and leads_to(input, rules, key, to)
+  claim follows_from(input, rules, result) and result.to == to and is_within(result.from, key)
+
+  var from = key.sorted()
+  proof more_leads_there(input, rules, key, from, to)
   for spare in key {
+    invariant leads_to(input, rules, from, to) and is_within(from, key)
+
     others = from.filter(column => column != spare)
-    if determined_by(rules, others).has(to) { from = others }
+    if determined_by(input, rules, others).has(to) { from = others }
   }
 
   names = from.map(column => input.columns[column])
   Rule { from, to, declared: Dependency { from: names, to: input.columns[to] } }
-}
-
-// Returns these columns and all that they determine, each after those that it follows from.
-fn determined_by(rules: [Rule], start: [Size]) -> Set<Size> {
-  var known = Set.of(start), has_grown = true
-  while has_grown {
-    has_grown = false
-    for rule in rules {
-      if rule.from.all(column => known.has(column)) and known.add(rule.to) { has_grown = true }
-    }
-  }
-
-  known
 }

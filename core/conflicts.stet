@@ -1,86 +1,164 @@
 // Finds the rows whose locked cells can't both be right, by one dependency or through a chain.
 
-import ./chains
+import ./chains { any_opposes, follows_from, is_caught }
+import ./closure { are_rules_of, declared, leads_on, leads_to, leads_to_itself, more_leads_there }
 import ./keys { is_subset }
-import ./tables { Cell, Rule, Table, are_same_lock, is_known_lock }
+import ./pairs { has_new_pair }
+import ./promises {
+  are_in_conflict, breaks_in_scope, is_between, is_implied, is_real, locks_differ, misses_no_pair,
+  names_row, opposes, positions, position, reports_conflicts, share_lock, shared_locks,
+  locked_value,
+}
+import ./tables { Rule, Table, is_known_lock }
 import ./violations { Violation }
 
 // Those of the declared rules come first. Each later one sets some new pair against each other.
 pub fn find(input: Table, rules: [Rule]) -> List<Violation> {
+  proved require are_rules_of(input, rules)
+  claim reports_conflicts(input, declared(rules), result)
+
   rows = List<Size>
     .filled_by(input.rows.size, row => row)
     .filter(row => input.rows[row].any(is_known_lock))
+  prove every row, cells in input.rows {
+    rows.has(row) or every column in 0..cells.size { locked_value(cells, column) is none }
+  }
+
   if rows.is_empty() { return [] }
 
   var found = violations.find(input, rules, :locked_rows), earlier = copy rules
-  for rule in chains.implied_rules(input, rules, rows) {
-    if earlier.any(other => other.to == rule.to and is_subset(other.from, rule.from)) { continue }
-    for conflict in violations.violations_of(input, rule, :locked_rows) {
-      if has_new_pair(input, earlier, rule, conflict) { found.push(conflict) }
-    }
+  prove every rule in rules {
+    follows_from(input, rules, rule) and lists_pairs(input, rule, found)
+  } by {
+    leads_to_itself(input, rules, rule.from)
+    leads_on(input, rules, rule.from, rule)
+    pairs_are_listed(input, rule, found)
+  }
 
+  implied = chains.implied_rules(input, rules, rows)
+  for at, rule in implied {
+    invariant are_true(input, rules, found)
+    invariant every each in rules { misses_no_pair(input, each.declared, found, :locked_rows) }
+    invariant every each in earlier { lists_pairs(input, each, found) }
+    invariant every each in rules { lists_pairs(input, each, found) }
+    invariant every each in implied[..at] { lists_pairs(input, each, found) }
+
+    more = new_conflicts(input, earlier, rule)
+    proof lists_more(input, earlier, rule, found, more)
+    found.append(more)
     earlier.push(rule)
   }
 
+  proof are_all_reported(input, rules, implied, found)
   found
 }
 
-// Each row on the left, paired with each row on the right.
-data Pairs { left: List<Size>, right: List<Size> }
+// Returns the rule's conflicts that have a pair of rows which no earlier rule sets against each
+// other.
+fn new_conflicts(input: Table, earlier: [Rule], rule: Rule) -> List<Violation> {
+  proved require rule.is_resolved_in(input.columns)
+  claim every conflict in result {
+    conflict.dependency == rule.declared and is_real(input, conflict, :locked_rows)
+  }
 
-// Whether two rows of the conflict break its rule, and none of the earlier ones. A conflict can
-// have too many pairs to try, so each pair that isn't new rules out all those like it.
-fn has_new_pair(input: Table, earlier: [Rule], rule: Rule, conflict: Violation) -> Bool {
-  rows = conflict.sides.flat_map(side => side.rows)
-  var waiting: List<Pairs> = [Pairs { left: rows, right: rows }]
-  while waiting.pop() is some(pairs) {
-    a = input.rows[pairs.left.first() else continue]
-    b = input.rows[pairs.right.first() else continue]
-    if a[rule.to].value == b[rule.to].value {
-      waiting.append(pairs.without_value(input, rule.to, a[rule.to].value))
-    } else {
-      other = earlier.first_where(each => each.sets_against(a, b)) else return true
-      waiting.append(pairs.without_conflict(input, other, a))
+  claim lists_new_pairs(input, earlier, rule, result)
+
+  if earlier.any(other => other.to == rule.to and is_subset(other.from, rule.from)) { return [] }
+
+  all = violations.violations_of(input, rule, :locked_rows)
+  proof pairs_are_listed(input, rule, all)
+  all.filter(
+    conflict => has_new_pair(input, earlier, rule, conflict.sides.flat_map(side => side.rows))
+  )
+}
+
+spec fn are_true(input: Table, rules: [Rule], conflicts: [Violation]) -> Bool {
+  every conflict in conflicts {
+    is_implied(input.columns, declared(rules), conflict.dependency)
+      and is_real(input, conflict, :locked_rows)
+  }
+}
+
+spec fn lists_pairs(input: Table, rule: Rule, conflicts: [Violation]) -> Bool {
+  every a, one in input.rows {
+    every b, other in input.rows {
+      if rule.opposes(one, other) { opposes(conflicts, a, b) }
     }
   }
-
-  false
 }
 
-// Leaves out the pairs in which both rows have this value.
-fn Pairs.without_value(self, input: Table, column: Size, value: Text?) -> List<Pairs> {
-  [
-    Pairs {
-      left: @left.filter(row => input.rows[row][column].value == value),
-      right: @right.filter(row => input.rows[row][column].value != value),
-    },
-    Pairs { left: @left.filter(row => input.rows[row][column].value != value), right: @right },
-  ]
-}
-
-// Leaves out the pairs that are on different sides of the conflict that `member` has under a rule.
-fn Pairs.without_conflict(self, input: Table, rule: Rule, member: [Cell]) -> List<Pairs> {
-  left = @left.group_by(row => side_of(rule, member, input.rows[row]))
-  right = @right.group_by(row => side_of(rule, member, input.rows[row]))
-  var rest = List<Pairs>()
-  for side, rows in left {
-    if side is none {
-      rest.push(Pairs { left: rows, right: @right })
-    } else if right.get(side) is some(alike) {
-      rest.push(Pairs { left: rows, right: alike })
+spec fn lists_new_pairs(input: Table, earlier: [Rule], rule: Rule, conflicts: [Violation]) -> Bool {
+  every a, one in input.rows {
+    every b, other in input.rows {
+      if rule.opposes(one, other) { any_opposes(earlier, one, other) or opposes(conflicts, a, b) }
     }
   }
-
-  if right.get(none) is some(outside) {
-    inside = @left.filter(row => side_of(rule, member, input.rows[row]) is not none)
-    rest.push(Pairs { left: inside, right: outside })
-  }
-
-  rest
 }
 
-// The value of the row's side in the conflict that `member` is in, or none if it isn't in that one.
-fn side_of(rule: Rule, member: [Cell], cells: [Cell]) -> Text? {
-  has_key = rule.from.all(column => are_same_lock(member[column], cells[column]))
-  if has_key and is_known_lock(cells[rule.to]) { cells[rule.to].value } else { none }
+proof fn lists_more(
+  input: Table,
+  earlier: [Rule],
+  rule: Rule,
+  found: [Violation],
+  more: [Violation],
+) {
+  require every each in earlier { lists_pairs(input, each, found) }
+  require lists_new_pairs(input, earlier, rule, more)
+  claim lists_pairs(input, rule, found + more)
+}
+
+// Rows that are listed together and differ are on different sides.
+proof fn pairs_are_listed(input: Table, rule: Rule, conflicts: [Violation]) {
+  require rule.is_resolved_in(input.columns)
+    and misses_no_pair(input, rule.declared, conflicts, :locked_rows)
+  require every conflict in conflicts { is_real(input, conflict, :locked_rows) }
+  claim lists_pairs(input, rule, conflicts)
+
+  prove every a, one in input.rows {
+    every b, other in input.rows {
+      if rule.opposes(one, other) { opposes(conflicts, a, b) }
+    }
+  } by {
+    prove breaks_in_scope(input.columns, rule.declared, one, other, :locked_rows)
+  }
+}
+
+proof fn sides_are_in_conflict(input: Table, rules: [Rule], conflict: Violation, a: Int, b: Int) {
+  require are_rules_of(input, rules) and 0 <= a < input.rows.size and 0 <= b < input.rows.size
+  require is_implied(input.columns, declared(rules), conflict.dependency)
+  require is_real(input, conflict, :locked_rows) and is_between(conflict, a, b)
+  claim are_in_conflict(input.columns, declared(rules), input.rows[a], input.rows[b])
+
+  spec from = positions(input.columns, conflict.dependency.from)
+  spec to = position(input.columns, conflict.dependency.to)
+  prove locks_differ(input.rows[a], input.rows[b], to)
+  prove every column in from { share_lock(input.rows[a], input.rows[b], column) }
+  more_leads_there(input, rules, from, shared_locks(input.rows[a], input.rows[b]), to)
+}
+
+proof fn are_all_reported(input: Table, rules: [Rule], implied: [Rule], conflicts: [Violation]) {
+  require are_rules_of(input, rules) and are_true(input, rules, conflicts)
+  require every rule in rules {
+    misses_no_pair(input, rule.declared, conflicts, :locked_rows)
+  }
+
+  require every rule in rules { lists_pairs(input, rule, conflicts) }
+  require every rule in implied { lists_pairs(input, rule, conflicts) }
+  require every a in 0..input.rows.size {
+    every b in 0..input.rows.size { is_caught(input, rules, implied, a, b) }
+  }
+
+  claim reports_conflicts(input, declared(rules), conflicts)
+
+  prove every conflict in conflicts {
+    every a, one in input.rows {
+      every b, other in input.rows {
+        if is_between(conflict, a, b) {
+          are_in_conflict(input.columns, declared(rules), one, other)
+        }
+      }
+    }
+  } by {
+    sides_are_in_conflict(input, rules, conflict, a, b)
+  }
 }

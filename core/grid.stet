@@ -188,12 +188,13 @@ pub fn Grid.cost_of_hidden(self, group: Group) -> Int? {
   for next in @rules {
     if not next.from.has(rule.to) { continue }
     others = next.from.filter(column => column != rule.to)
+    key = rule.from[..] + others[..]
     compared = staying.filter(member => {
       @row(member)[next.to] is not none and others.all(column => @row(member)[column] is not none)
     })
 
     for _, members in compared.group_by(member => others.map(column => @row(member)[column])) {
-      total += try @cost_of_agreeing(members, rule.from[..] + others, next.to)
+      total += try @cost_of_agreeing(members, key, next.to)
     }
   }
 

@@ -1,6 +1,6 @@
 // What a caller hands in: a table whose cells each have a trust, and the dependencies to obey.
 
-import ./promises { is_locked_at, position, value_at }
+import ./promises { is_locked_at, locks_differ, position, share_lock, value_at }
 
 // A weight is what it costs to change a cell. A locked cell is never changed.
 pub type Trust = weight(u32) | locked
@@ -136,6 +136,10 @@ pub spec fn Rule.key(self, cells: [Cell]) -> [Text] {
   @from.map(column => value_at(cells, column) else "")
 }
 
+pub spec fn Rule.opposes(self, a: [Cell], b: [Cell]) -> Bool {
+  locks_differ(a, b, @to) and every column in @from { share_lock(a, b, column) }
+}
+
 pub fn Rule.reads(self, column: Size) -> Bool { column == @to or @from.has(column) }
 
 // Whether none of the cells that this rule looks at can be changed.
@@ -147,6 +151,8 @@ pub fn Rule.is_locked_in(self, cells: [Cell]) -> Bool {
 
 // Whether the locked cells of two rows are enough to break this rule.
 pub fn Rule.sets_against(self, a: [Cell], b: [Cell]) -> Bool {
+  claim result == @opposes(a, b)
+
   are_other_locks(a[@to], b[@to]) and @from.all(column => are_same_lock(a[column], b[column]))
 }
 
