@@ -7,9 +7,9 @@ import ./core/appeals
 import ./core/changes
 import ./core/conflicts as locks
 import ./core/promises {
-  are_in_conflict, opposes, breaks, breaks_in_scope, has_locked_conflict, invents_nothing,
-  is_justified, is_locked_for, is_well_formed, keeps_locked_cells, keeps_unconnected_rows,
-  lists_changes, obeys, misses_no_pair, obeys_where_unlocked, reports_conflicts, reports_violations,
+  has_locked_conflict, invents_nothing, is_justified, is_well_formed, keeps_locked_cells,
+  keeps_unconnected_rows, lists_changes, misses_no_pair, obeys, obeys_where_unlocked, opposes,
+  reports_conflicts, reports_violations,
 }
 import ./core/solver
 import ./core/tables
@@ -152,5 +152,4 @@ proof fn listed_conflict_is_real(input: Table, dependencies: [Dependency], confl
   spec a = conflicts[0].sides[0].rows[0]
   spec b = conflicts[0].sides[1].rows[0]
   prove opposes(conflicts, a, b)
-  prove are_in_conflict(input.columns, dependencies, input.rows[a], input.rows[b])
 }

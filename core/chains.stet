@@ -1,8 +1,8 @@
 // Works out the rules that chains of dependencies imply between locked columns.
 
 import ./closure { are_rules_of, declared, determined_by, is_within, leads_to, more_leads_there }
-import ./keys { has_key_within, keys_by_column }
-import ./promises { are_in_conflict, locks_differ, share_lock, shared_locks }
+import ./keys { keys_by_column }
+import ./promises { are_in_conflict, shared_locks }
 import ./tables { Cell, Dependency, Rule, Table, are_other_locks, are_same_lock }
 
 pub spec fn follows_from(input: Table, rules: [Rule], rule: Rule) -> Bool {
@@ -38,21 +38,11 @@ pub fn implied_rules(input: Table, rules: [Rule], rows: [Size]) -> List<Rule> {
   keys = keys_by_column(input, rules, rows) else return rules_between_pairs(input, rules, rows)
   var found = List<Rule>()
   for to, its_keys in keys {
-    invariant every rule in found { follows_from(input, rules, rule) }
     invariant every done in 0..to {
       every key in keys[done] { has_rule_within(found, key, done) }
     }
 
-    for at, key in its_keys {
-      invariant every rule in found { follows_from(input, rules, rule) }
-      invariant every done in 0..to {
-        every each in keys[done] { has_rule_within(found, each, done) }
-      }
-
-      invariant every each in its_keys[..at] { has_rule_within(found, each, to) }
-
-      found.push(shortest_rule(input, rules, key, to))
-    }
+    for key in its_keys { found.push(shortest_rule(input, rules, key, to)) }
   }
 
   found
@@ -70,12 +60,8 @@ fn rules_between_pairs(input: Table, rules: [Rule], rows: [Size]) -> List<Rule> 
 
   var found = List<Rule>()
   for at, row in rows {
-    invariant every rule in found { follows_from(input, rules, rule) }
-    invariant catches_all(input, rules, found, rows[..at])
-
     a = input.rows[row]
     for next, partner in rows[..at] {
-      invariant every rule in found { follows_from(input, rules, rule) }
       invariant catches_all(input, rules, found, rows[..at])
       invariant every other in rows[..next] { is_caught(input, rules, found, row, other) }
 
@@ -116,8 +102,6 @@ fn rule_between(input: Table, rules: [Rule], a: [Cell], b: [Cell]) -> Rule? {
   prove every column in shared_locks(a, b) { same.has(column) }
   prove every column in 0..a.size {
     if leads_to(input, rules, shared_locks(a, b), column) { leads_to(input, rules, same, column) }
-  } by {
-    more_leads_there(input, rules, shared_locks(a, b), same, column)
   }
 
   known = determined_by(input, rules, same).keys()
@@ -133,8 +117,6 @@ fn shortest_rule(input: Table, rules: [Rule], key: [Size], to: Size) -> Rule {
   var from = key.sorted()
   proof more_leads_there(input, rules, key, from, to)
   for spare in key {
-    invariant leads_to(input, rules, from, to) and is_within(from, key)
-
     others = from.filter(column => column != spare)
     if determined_by(input, rules, others).has(to) { from = others }
   }

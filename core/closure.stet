@@ -1,6 +1,6 @@
 // Follows chains of dependencies from a set of columns.
 
-import ./promises { Columns, determines, is_closed, position }
+import ./promises { Columns, determines, position }
 import ./tables { Dependency, Rule, Table }
 
 pub spec fn declared(rules: [Rule]) -> [Dependency] { rules.map(rule => rule.declared) }
@@ -63,11 +63,6 @@ pub spec fn is_closed_under(rules: [Rule], known: [Int]) -> Bool {
   }
 }
 
-proof fn closed_alike(input: Table, rules: [Rule], known: [Int]) {
-  require are_rules_of(input, rules)
-  claim is_closed_under(rules, known) == is_closed(input.columns, declared(rules), known)
-}
-
 pub proof fn leads_to_itself(input: Table, rules: [Rule], from: [Int]) {
   claim every column in from { leads_to(input, rules, from, column) }
 }
@@ -87,24 +82,4 @@ pub proof fn stays_within(input: Table, rules: [Rule], from: [Int], to: Int, kno
   require are_rules_of(input, rules) and leads_to(input, rules, from, to)
   require is_closed_under(rules, known.positions) and is_within(from, known.positions)
   claim known.positions.has(to)
-
-  closed_alike(input, rules, known.positions)
-}
-
-pub proof fn leads_by_closed_sets(input: Table, rules: [Rule], from: [Int], to: Int) {
-  require are_rules_of(input, rules)
-  require every known: Columns {
-    if is_closed_under(rules, known.positions) and is_within(from, known.positions) {
-      known.positions.has(to)
-    }
-  }
-
-  claim leads_to(input, rules, from, to)
-
-  prove every known: Columns {
-    is_closed_under(rules, known.positions)
-      == is_closed(input.columns, declared(rules), known.positions)
-  } by {
-    closed_alike(input, rules, known.positions)
-  }
 }

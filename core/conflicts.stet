@@ -1,13 +1,12 @@
 // Finds the rows whose locked cells can't both be right, by one dependency or through a chain.
 
 import ./chains { any_opposes, follows_from, is_caught }
-import ./closure { are_rules_of, declared, leads_on, leads_to, leads_to_itself, more_leads_there }
+import ./closure { are_rules_of, declared, leads_on, more_leads_there }
 import ./keys { is_subset }
 import ./pairs { has_new_pair }
 import ./promises {
-  are_in_conflict, breaks_in_scope, is_between, is_implied, is_real, locks_differ, misses_no_pair,
-  names_row, opposes, positions, position, reports_conflicts, share_lock, shared_locks,
-  locked_value,
+  are_in_conflict, is_between, is_implied, is_real, locks_differ, misses_no_pair, opposes, position,
+  positions, reports_conflicts, share_lock, shared_locks,
 }
 import ./tables { Rule, Table, is_known_lock }
 import ./violations { Violation }
@@ -20,28 +19,19 @@ pub fn find(input: Table, rules: [Rule]) -> List<Violation> {
   rows = List<Size>
     .filled_by(input.rows.size, row => row)
     .filter(row => input.rows[row].any(is_known_lock))
-  prove every row, cells in input.rows {
-    rows.has(row) or every column in 0..cells.size { locked_value(cells, column) is none }
-  }
-
   if rows.is_empty() { return [] }
 
   var found = violations.find(input, rules, :locked_rows), earlier = copy rules
   prove every rule in rules {
     follows_from(input, rules, rule) and lists_pairs(input, rule, found)
   } by {
-    leads_to_itself(input, rules, rule.from)
     leads_on(input, rules, rule.from, rule)
     pairs_are_listed(input, rule, found)
   }
 
   implied = chains.implied_rules(input, rules, rows)
-  for at, rule in implied {
+  for rule in implied {
     invariant are_true(input, rules, found)
-    invariant every each in rules { misses_no_pair(input, each.declared, found, :locked_rows) }
-    invariant every each in earlier { lists_pairs(input, each, found) }
-    invariant every each in rules { lists_pairs(input, each, found) }
-    invariant every each in implied[..at] { lists_pairs(input, each, found) }
 
     more = new_conflicts(input, earlier, rule)
     proof lists_more(input, earlier, rule, found, more)
@@ -113,14 +103,6 @@ proof fn pairs_are_listed(input: Table, rule: Rule, conflicts: [Violation]) {
     and misses_no_pair(input, rule.declared, conflicts, :locked_rows)
   require every conflict in conflicts { is_real(input, conflict, :locked_rows) }
   claim lists_pairs(input, rule, conflicts)
-
-  prove every a, one in input.rows {
-    every b, other in input.rows {
-      if rule.opposes(one, other) { opposes(conflicts, a, b) }
-    }
-  } by {
-    prove breaks_in_scope(input.columns, rule.declared, one, other, :locked_rows)
-  }
 }
 
 proof fn sides_are_in_conflict(input: Table, rules: [Rule], conflict: Violation, a: Int, b: Int) {

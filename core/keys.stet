@@ -1,8 +1,6 @@
 // Finds the sets of locked columns that a chain of dependencies can start from.
 
-import ./closure {
-  are_rules_of, declared, is_closed_under, is_within, leads_to, stays_within, leads_by_closed_sets,
-}
+import ./closure { are_rules_of, declared, is_closed_under, is_within, leads_to, stays_within }
 import ./promises { Columns, are_in_conflict, locked_value, locks_differ, share_lock, shared_locks }
 import ./tables { Cell, Rule, Table, is_known_lock }
 
@@ -44,11 +42,6 @@ pub fn keys_by_column(input: Table, rules: [Rule], rows: [Size]) -> List<Keys>? 
   has_lock = List.filled_by(width, at => rows.any(row => is_known_lock(input.rows[row][at])))
   is_all_locked = List.filled_by(width, at => rows.all(row => is_known_lock(input.rows[row][at])))
   keys = try follow_rules(rules, has_lock, is_all_locked, limit: rows.size)
-  prove every at, each in keys {
-    every key in each { leads_to(input, rules, key, at) }
-  } by {
-    leads_by_closed_sets(input, rules, key, at)
-  }
 
   prove every a in rows {
     every b in rows {
@@ -80,16 +73,8 @@ fn follow_rules(
   var keys = List<Keys>.filled_by(has_lock.size, at => if has_lock[at] { [[at]] } else { [] })
   var has_grown = true
   while has_grown {
-    invariant keys.size == has_lock.size
-      and are_true_keys(rules, keys)
-      and has_own_keys(has_lock, keys)
-    invariant has_grown or every rule in rules { is_passed_on(rule, is_all_locked, keys) }
-
     has_grown = false
     for index, rule in rules {
-      invariant keys.size == has_lock.size
-        and are_true_keys(rules, keys)
-        and has_own_keys(has_lock, keys)
       invariant has_grown
         or every done in rules[..index] { is_passed_on(done, is_all_locked, keys) }
 
@@ -97,11 +82,6 @@ fn follow_rules(
       // it can start afresh, or they're in conflict already.
       choices: List<Keys> = rule.from.map(at => if is_all_locked[at] { [[at]] } else { keys[at] })
       unions = try unions_of(choices, limit)
-      prove every held: Columns {
-        has_key_within(unions, held.positions)
-          == every at in rule.from { is_offered(is_all_locked, keys, at, held.positions) }
-      }
-
       if add_keys(edit keys[rule.to], unions) { has_grown = true }
     }
   }
@@ -209,12 +189,7 @@ fn unions_of(choices: [Keys], limit: Size) -> Keys? {
   }
 
   var unions: Keys = [[]]
-  for at, keys in choices {
-    invariant every held: Columns {
-      has_key_within(unions, held.positions)
-        == every done in choices[..at] { has_key_within(done, held.positions) }
-    }
-
+  for keys in choices {
     if unions.size * keys.size > limit { return none }
     unions = joined(unions, keys)
   }
@@ -229,21 +204,7 @@ fn joined(starts: Keys, ends: Keys) -> Keys {
   }
 
   var found = Keys()
-  for at, start in starts {
-    invariant every held: Columns {
-      has_key_within(found, held.positions)
-        == (has_key_within(starts[..at], held.positions) and has_key_within(ends, held.positions))
-    }
-
-    longer: Keys = ends.map(end => union(start, end))
-    prove every held: Columns {
-      has_key_within(longer, held.positions)
-        == (is_within(start, held.positions) and has_key_within(ends, held.positions))
-    }
-
-    _ = add_keys(edit found, longer)
-  }
-
+  for start in starts { _ = add_keys(edit found, ends.map(end => union(start, end))) }
   found
 }
 
@@ -266,7 +227,6 @@ fn add_keys(edit keys: Keys, more: Keys) -> Bool {
 
   var has_grown = false
   for at, key in more {
-    invariant has_grown or keys == old keys
     invariant every held: Columns {
       has_key_within(keys, held.positions)
         == (has_key_within(old keys, held.positions) or has_key_within(more[..at], held.positions))
