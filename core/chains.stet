@@ -58,25 +58,24 @@ fn rules_between_pairs(input: Table, rules: [Rule], rows: [Size]) -> List<Rule> 
   claim every rule in result { follows_from(input, rules, rule) }
   claim catches_all(input, rules, result, rows)
 
-  var found = List<Rule>()
+  var found = Set<Rule>()
   for at, row in rows {
     a = input.rows[row]
     for next, partner in rows[..at] {
-      invariant catches_all(input, rules, found, rows[..at])
-      invariant every other in rows[..next] { is_caught(input, rules, found, row, other) }
+      invariant catches_all(input, rules, found.keys(), rows[..at])
+      invariant every other in rows[..next] { is_caught(input, rules, found.keys(), row, other) }
 
       b = input.rows[partner]
       if rules.any(rule => rule.sets_against(a, b)) { continue }
-      if found.any(rule => rule.sets_against(a, b)) { continue }
-      if rule_between(input, rules, a, b) is some(rule) { found.push(rule) }
+      if rule_between(input, rules, a, b) is some(rule) { found.add(rule) }
     }
 
-    prove every other in rows[..at] { is_caught(input, rules, found, other, row) } by {
-      is_caught_both_ways(input, rules, found, row, other)
+    prove every other in rows[..at] { is_caught(input, rules, found.keys(), other, row) } by {
+      is_caught_both_ways(input, rules, found.keys(), row, other)
     }
   }
 
-  found
+  found.into_list()
 }
 
 proof fn is_caught_both_ways(input: Table, rules: [Rule], implied: [Rule], a: Size, b: Size) {
