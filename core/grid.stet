@@ -187,6 +187,10 @@ pub fn Grid.cost_of_hidden(self, group: Group) -> Int? {
   var total = 0
   for next in @rules {
     if not next.from.has(rule.to) { continue }
+
+    // Most groups agree, and this saves sorting them into sides.
+    if staying.all(member => @row(member)[next.to] == @row(staying[0])[next.to]) { continue }
+
     others = next.from.filter(column => column != rule.to)
     key = rule.from[..] + others[..]
     compared = staying.filter(member => {
