@@ -60,10 +60,14 @@ The conflicts of declared dependencies come first. Each further one has the depe
 
 A change's `evidence` names the dependency, the key, the value that stands, a `witness` row that has it, and how many rows `support` it. `is_tie` marks a change that lost a tied vote under any dependency, or where another cell of the row would have done as well. The changes that follow from it aren't marked, and a repair with no mark may still have an equally cheap rival.
 
+**An unknown may hide a contradiction.** Under zip -> town and town -> county, two rows with one zip and two counties obey both once a town is unknown, though no town could ever be filled in. Declare zip -> county too, to keep one zip from having two counties.
+
 ## How it works
-Rows with the same key form a group, which votes on its value by what each row would pay to lose (core/vote.stet). Each losing row finds its cheapest way to agree or to leave, counting the changes that this forces under other dependencies (core/plans.stet). A group's value is overturned wherever that lowers the total (core/appeals.stet), and for the dearest rows, up to four groups are overturned together (core/joint_appeals.stet). Last, the cells that were given up are filled from the rows that support them (core/board.stet).
+Rows with the same key form a group, which votes on its value by what each row would pay to lose (core/vote.stet). Each losing row finds its cheapest way to agree or to leave, counting the changes that this forces under other dependencies (core/plans.stet). A group's value is overturned wherever that lowers the total (core/appeals.stet), and for the dearest rows, up to four groups are overturned together (core/joint_appeals.stet). A group may be left with no value, but is then charged for mending any contradiction that this hides. Last, the cells that were given up are filled from the rows that support them (core/board.stet).
 
 A million rows of six columns, under five dependencies and with 2% of the cells wrong, take about 3.5 seconds. Random cells, where nearly every row has to change, take about 0.3 ms a row with four columns, and 1 ms with thirty (test/large.stet). Declare a long chain from its start: one of 50 dependencies can take nine times as long in reverse.
+
+Conflicts are found apart from the repair (core/conflicts.stet), by one pass over the table for each set of locked columns that leads to another. With two locked columns, that adds under a second to a million rows. Locks scattered over a chain of 50 columns make over a thousand passes, or 4 seconds for 50,000 rows. Where such sets outnumber the rows with locks, every two of those rows are compared instead, so the time grows as their square: 3,000 rows under 60 tangled dependencies take about 6 seconds.
 
 ## What's proved, and what's tested
 **Proved,** for every call that returns or fails, whatever its `Effort`. The claims are in rowmend.stet, and their terms in core/promises.stet. They're proved of the search itself, and not by checking its answer.
@@ -74,14 +78,16 @@ A million rows of six columns, under five dependencies and with 2% of the cells 
 - `changes` has one entry for each cell that differs and no other, with its old value, its new one and its weight, in order of row and column. So an unknown cell stays unknown.
 - Each change's evidence is true of the repaired table: the witness has that key and value, and `support` is the exact count. A replacement is that value, and has some support.
 - No change is needless: with that one old value back, its row and the witness would break the dependency.
-- `find_violations` lists together any two rows that break a dependency, and each row that it lists has the key and the value that it says. The same goes for the conflicts, among locked rows.
-- A call is refused only if the input is malformed, or for `repair`, if two locked rows really do break a dependency.
+- `find_violations` lists together any two rows that break a dependency, and each row that it lists has the key and the value that it says.
+- Two rows are on different sides of a listed conflict exactly when they conflict, by the rule above. Each row that is listed has that key and value, locked, and the conflict's dependency follows from the declared ones. Locked rows that break a declared dependency are listed under it.
+- A call is refused exactly when the input is malformed, or for `repair`, when two rows conflict.
 
 **Where the proofs stop.** They don't say that a call returns, that a repair is cheap, or that a cell is corrected where it could be, and not just blanked. The search still has indexes and assumptions, such as "an old value that fits is put back", that are checked as it runs and would panic.
 
 **Only tested:**
 - A repair finishes, without a panic. That's tried on thousands of small tables, on 1,000 of many shapes with up to 2,000 rows and 13 columns, on a million tiny ones (test/shapes.stet), and on a few large ones, whose time has to keep roughly in proportion to their rows (test/large.stet).
 - A cell is made unknown only if no supported value fits, and a change that lost to equal evidence has `is_tie`. Both are tried on thousands of small tables.
-- The order of violations and conflicts, and that none is listed twice for one declaration.
+- The order of violations and conflicts, and that none is listed twice for one declaration. Also that a conflict through a chain has no key column to spare, lists all its rows and sets a new pair against each other (tests/conflicts.tests).
+- Hiding stays rare. Of about 18,600 repairs of three to five rows under zip -> town and town -> county, with weights of 1, 5 and 100, 11.5% hide a contradiction. None costs over twice the cheapest repair that hides nothing (tests/cost.tests).
 - The rest of `is_tie`, `kind()`, `cost()`, `Table.from_text`, which fault an `InvalidInput` names and the wording of messages, by examples.
-- The cost is low. With one dependency it's the least possible. With several, finding the least is NP-hard, and **no bound is promised.** On about 2,400 small random tables with weights from 1 to 400, each repair is compared with the cheapest that leaves unconnected rows alone and hides no contradiction. Three cost over twice as much, and the worst 9 times (tests/cost.tests). In a run twenty times as long, 99.5% cost no more than that cheapest, and the worst cost 58 times as much. With weights further apart it can be worse still: NOTES.md has three rows that cost 450 times the cheapest. In a large table, only the dearest rows get joint appeals, unless you raise `Effort.joint_tries`.
+- The cost is low. With one dependency it's the least possible. With several, finding the least is NP-hard, and **no bound is promised.** On about 2,400 small random tables with weights from 1 to 400, each repair is compared with the cheapest that leaves unconnected rows alone and hides no contradiction. One costs over twice as much, at 9 times (tests/cost.tests). In a run twenty times as long, 99.5% cost no more than that cheapest, and the worst cost 19 times as much. With weights further apart it can be worse still. In a large table, only the dearest rows get joint appeals, unless you raise `Effort.joint_tries`.

@@ -144,6 +144,19 @@ test "a chain only starts from the same locked value" {
   expect repair_towns(["1! Ayr N!", each("2! Ayr S!", "1 Ayr S!")]).cost() == 1
 }
 
+test "a contradiction that takes three rows to show isn't reported" {
+  rows: List<Text> = ["p! a Ann N!", "p! e! Ann N", "q e! Ann S!"]
+  dependencies = "phone > name, email > name, name > county"
+  expect refusal("phone email name county", rows, dependencies) is none
+}
+
+test "declaring what a chain implies keeps an unknown from hiding its contradiction" {
+  input = sample("zip town county", ["1 Ayr N*9", "1 Ayr S*9"])
+  implied = declare("zip > county")
+  expect find_violations(repair(input, declare(chain)).repaired, implied).size == 1
+  expect find_violations(repair(input, declare(chain) + implied[..]).repaired, implied) == []
+}
+
 test "cells that were unknown stay unknown" {
   expect repair_towns(["1 Ayr N", "1 ? N", "? Ayr ?"]).changes == []
 }
