@@ -6,6 +6,8 @@ pub module
 import ./core/appeals
 import ./core/changes
 import ./core/conflicts as locks
+import ./core/filling
+import ./core/fills
 import ./core/promises {
   has_locked_conflict, invents_nothing, is_justified, is_well_formed, keeps_locked_cells,
   keeps_unconnected_rows, lists_changes, misses_no_pair, obeys, obeys_where_unlocked, opposes,
@@ -27,6 +29,8 @@ pub type Repair = solver.Repair
 pub type Change = changes.Change
 pub type ChangeKind = changes.ChangeKind
 pub type Evidence = changes.Evidence
+pub type Filling = fills.Filling
+pub type Fill = fills.Fill
 
 // Locked cells contradict each other. Each conflict lists only locked rows, under a dependency that
 // was declared or that a chain of them implies.
@@ -129,6 +133,14 @@ pub fn find_violations(input: Table, dependencies: [Dependency]) -> List<Violati
   claim if succeeds { reports_violations(input, dependencies, result, :all_rows) }
 
   violations.find(input, tables.rules_for(input, dependencies), :all_rows)
+}
+
+// Returns a copy of the table with the unknown cells filled that the dependencies settle. One
+// dependency has to offer a value from `enough_rows` rows, and 0 acts as 1. Violations and
+// conflicting locks don't stop it.
+pub fn fill_unknowns(input: Table, dependencies: [Dependency], enough_rows: Size = 1) -> Filling
+    fails InvalidInput {
+  filling.fill(input, tables.rules_for(input, dependencies), enough_rows)
 }
 
 // Rows that still disagree are locked, so they disagreed in the input, and are among its conflicts.

@@ -18,6 +18,9 @@ pub data Change {
 
 // With its old value back, the changed row would have `key` in the dependency's `from` columns, and
 // would disagree with the rows of the repaired table that have that key and `value`.
+//
+// In filling, the unknown cell's row has the key. The support is all the rows that had the key and
+// the value as the round began, and the witness is the earliest of them.
 pub data Evidence {
   dependency: Dependency,
   key: List<Text>,
