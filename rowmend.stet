@@ -31,6 +31,8 @@ pub type ChangeKind = changes.ChangeKind
 pub type Evidence = changes.Evidence
 pub type Filling = fills.Filling
 pub type Fill = fills.Fill
+pub type Gap = fills.Gap
+pub type GapReason = fills.GapReason
 
 // Locked cells contradict each other. Each conflict lists only locked rows, under a dependency that
 // was declared or that a chain of them implies.
@@ -135,9 +137,9 @@ pub fn find_violations(input: Table, dependencies: [Dependency]) -> List<Violati
   violations.find(input, tables.rules_for(input, dependencies), :all_rows)
 }
 
-// Returns a copy of the table with the unknown cells filled that the dependencies settle. One
-// dependency has to offer a value from `enough_rows` rows, and 0 acts as 1. Violations and
-// conflicting locks don't stop it.
+// Fills the unknown cells that the dependencies settle, and returns the filled copy, the fills and
+// the gaps. One dependency has to offer a value from `enough_rows` rows, and 0 acts as 1.
+// Violations and conflicting locks don't stop it.
 pub fn fill_unknowns(input: Table, dependencies: [Dependency], enough_rows: Size = 1) -> Filling
     fails InvalidInput {
   filling.fill(input, tables.rules_for(input, dependencies), enough_rows)

@@ -1,6 +1,6 @@
 // Examples of filling.
 
-import rowmend { Evidence, Fill, Filling, InvalidInput }
+import rowmend { Evidence, Fill, Filling, Gap, InvalidInput }
 import ../core/samples { declare, sample }
 
 const chain = "zip > town, town > county"
@@ -15,6 +15,8 @@ fn fill_contacts(rows: [Text], enough_rows: Size = 1) -> Filling {
 }
 
 fn fill_lines(found: Filling) -> List<Text> { found.fills.map(fill => "{fill.round}: {fill}") }
+
+fn gap_lines(found: Filling) -> List<Text> { found.gaps.map(gap => "{gap}") }
 
 test "what one round fills counts as known in the next" {
   found = fill_towns(["1 Ayr ?", "2 Ayr N", "1 ?*9 ?", "1 Ayr N"])
@@ -38,6 +40,8 @@ test "what one round fills counts as known in the next" {
       support: 3,
     },
   }
+
+  expect found.gaps == []
 }
 
 test "a cell isn't filled if it's locked, or if nothing offers a value" {
@@ -49,12 +53,23 @@ test "a cell isn't filled if it's locked, or if nothing offers a value" {
 
   found = rowmend.fill_unknowns(input, declare(chain))
   expect found.filled == input and found.fills == []
+  expect gap_lines(found) == [
+    "row 1, town: still unknown, since it's locked",
+    "row 2, zip: still unknown, since nothing offers a value",
+    "row 3, town: still unknown, since nothing offers a value",
+    "row 4, town: still unknown, since nothing offers a value",
+    "row 4, county: still unknown, since nothing offers a value",
+  ]
 }
 
 test "conflicting locks don't stop filling" {
   found = fill_towns(["1! Ayr! N", "1! Rye! ?", "1 ? N", "2 Ayr ?"])
   expect fill_lines(found)
     == [`1: row 3, county: unknown -> "N", since town "Ayr" has county "N" in row 0`]
+  expect gap_lines(found) == [
+    "row 1, county: still unknown, since nothing offers a value",
+    `row 2, town: still unknown, since it's disputed: zip "1" has town "Ayr" in row 0, but zip "1" has town "Rye" in row 1`,
+  ]
 }
 
 test "filling refuses a bad table or dependency" {
@@ -74,11 +89,18 @@ test "a proposal that clashes alone is dropped, and doesn't stop another" {
   found = fill_towns(["1 Ayr N", "1 ? S", "1 ? N"])
   expect fill_lines(found)
     == [`1: row 2, town: unknown -> "Ayr", since zip "1" has town "Ayr" in row 0`]
+  expect found.gaps
+    == [Gap { row: 1, column: "town", reason: :would_clash("Ayr", declare(chain)[1], 0) }]
 }
 
 test "proposals that clash together are all dropped" {
   found = fill_towns(["1 Ayr ?", "1 ? N", "1 ? S"])
   expect found.fills == []
+  expect gap_lines(found) == [
+    "row 0, county: still unknown, since nothing offers a value",
+    `row 1, town: still unknown, since "Ayr" would clash with row 2 under town -> county`,
+    `row 2, town: still unknown, since "Ayr" would clash with row 1 under town -> county`,
+  ]
 }
 
 test "proposals that agree are all filled" {
@@ -101,6 +123,9 @@ test "a cell that a repair made unknown may be filled from one that it corrected
 test "weights don't settle a dispute" {
   found = fill_contacts(["p1 e1 Ann", "p1 e2 ?", "p2 e2 Cy*9"])
   expect found.fills == []
+  expect gap_lines(found) == [
+    `row 1, name: still unknown, since it's disputed: phone "p1" has name "Ann" in row 0, but email "e2" has name "Cy" in row 2`,
+  ]
 }
 
 test "a value needs enough rows" {
@@ -109,11 +134,14 @@ test "a value needs enough rows" {
     `1: row 4, town: unknown -> "Ayr", since zip "2" has town "Ayr" in row 2 and 1 other`,
     `2: row 4, county: unknown -> "N", since town "Ayr" has county "N" in row 0 and 2 others`,
   ]
+
+  expect gap_lines(found) == [`row 1, town: still unknown, since too few rows offer "Ayr": 1`]
 }
 
 test "the rows of different dependencies don't add up to enough" {
   found = fill_contacts(["p1 e1 Ann", "p1 e2 ?", "p2 e2 Ann"], enough_rows: 2)
   expect found.fills == []
+  expect found.gaps == [Gap { row: 1, column: "name", reason: :too_few("Ann", 1) }]
 }
 
 test "the evidence is the first dependency that has enough rows, and 0 acts as 1" {
@@ -130,6 +158,9 @@ test "a key may have several columns, or none" {
     `1: row 1, route: unknown -> "a", since town "Ayr" with street "Elm" has route "a" in row 0`,
     `1: row 1, land: unknown -> "UK", since the table has land "UK" in row 0 and 1 other`,
   ]
+
+  expect found.gaps.map(gap => (gap.row, gap.column, gap.reason))
+    == [(2, "street", :no_offer), (2, "route", :no_offer)]
 }
 
 test "empty tables and empty rules have nothing to fill" {
