@@ -42,6 +42,11 @@ pub fn Draft.write(edit self, row: Size, column: Size, value: Str) {
   }
 }
 
+// Returns the rows that have this key under a rule, and the first value that was counted with it.
+pub fn Draft.first_backers(self, rule: Size, key: List<Text>) -> read Backers? {
+  @tallies[rule].get(key)?.first
+}
+
 // Returns the values that other rows offer an unknown cell, in the order of the rules, and at most
 // two for each rule.
 pub fn Draft.offers(self, row: Size, column: Size) -> List<Evidence> {

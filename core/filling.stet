@@ -1,5 +1,11 @@
 // Fills the unknown cells that the dependencies settle, in rounds.
+//
+// By the rules, a proposal that clashes together with others is made again in every later round,
+// and clashes again. Nothing can dispute it or make it clash alone, since the fill that did so
+// would have clashed with it. So it's judged once, and then stays in the table where proposals are
+// tried, to stand in the way of later ones. tests/rounds.tests compares this with starting afresh.
 
+import ./agenda { Agenda }
 import ./changes { Evidence }
 import ./draft { Draft }
 import ./fills { Fill, Filling, Gap, GapReason }
@@ -11,18 +17,19 @@ data Proposal { row: Size, column: Size, evidence: Evidence }
 type Ruling = proposed(Evidence) | refused(GapReason)
 
 pub fn fill(input: Table, rules: [Rule], enough_rows: Size) -> Filling {
-  var known = Draft.new(input, rules), fills = List<Fill>(), round: Size = 1
+  var known = Draft.new(input, rules), agenda = Agenda.new(known, enough_rows)
+
+  // This has what is known, and every proposal so far that didn't clash alone.
+  var tried = copy known
+  var fills = List<Fill>(), round: Size = 1
   loop {
     var proposals = List<Proposal>()
-    for row in 0..input.rows.size {
-      for column in 0..input.columns.size {
-        if not known.is_unknown(row, column) { continue }
-        :proposed(evidence) = propose(known, row, column, enough_rows) else continue
-        proposals.push(Proposal { row, column, evidence })
-      }
+    for (row, column) in agenda.take_due() {
+      if not tried.is_unknown(row, column) { continue }
+      :proposed(evidence) = propose(known, row, column, enough_rows) else continue
+      proposals.push(Proposal { row, column, evidence })
     }
 
-    var tried = copy known
     for each in proposals { tried.write(each.row, each.column, each.evidence.value) }
     proposals.retain(each => tried.clash(each.row, each.column, each.evidence.value) is none)
     if proposals.is_empty() {
@@ -32,6 +39,7 @@ pub fn fill(input: Table, rules: [Rule], enough_rows: Size) -> Filling {
 
     for Proposal { row, column, evidence } in take proposals {
       known.write(row, column, evidence.value)
+      agenda.note_fill(known, row, column)
       fills.push(Fill {
         round,
         row,

@@ -1,8 +1,8 @@
-// Repairs large tables of several shapes, and checks that the time stays in proportion to the rows.
-// The first argument, if there is one, is the number of rows.
+// Repairs and fills large tables of several shapes, and checks that the time stays in proportion to
+// the rows. The first argument, if there is one, is the number of rows.
 
 import random
-import rowmend { Cell, Dependency, Repair, Table, Violation }
+import rowmend { Cell, Dependency, Filling, Repair, Table, Violation }
 
 fn depends(to: Str, from: [Text]) -> Dependency { Dependency { from: copy from, to } }
 
@@ -26,19 +26,32 @@ fn timed(name: Str, input: Table, dependencies: [Dependency]) -> Repair {
   found
 }
 
-// Orders in which one cell in fifty has a typo or another row's value.
-fn orders(height: Size) {
-  var rng = random.new(1)
-  columns: List<Text> = ["zip", "town", "county", "code", "name", "price"]
-  clean = Table {
-    columns,
+fn clean_orders(edit rng: random.Rng, height: Size) -> Table {
+  Table {
+    columns: ["zip", "town", "county", "code", "name", "price"],
     rows: List.filled_by(height, _ => {
       zip = rng.below(height / 20)
       code = rng.below(height / 50)
       [zip, zip / 4, zip / 16, code, code, code % 90].map(number => cell("{number}"))
     }),
   }
+}
 
+fn order_dependencies() -> List<Dependency> {
+  [
+    depends("town", ["zip"]),
+    depends("county", ["town"]),
+    depends("name", ["code"]),
+    depends("code", ["name"]),
+    depends("price", ["code"]),
+  ]
+}
+
+// Orders in which one cell in fifty has a typo or another row's value.
+fn orders(height: Size) {
+  var rng = random.new(1)
+  clean = clean_orders(edit rng, height)
+  columns = clean.columns
   var dirty = copy clean
   for edit cells in dirty.rows {
     for column in 0..columns.size {
@@ -50,14 +63,7 @@ fn orders(height: Size) {
     }
   }
 
-  found = timed("orders", dirty, [
-    depends("town", ["zip"]),
-    depends("county", ["town"]),
-    depends("name", ["code"]),
-    depends("code", ["name"]),
-    depends("price", ["code"]),
-  ])
-
+  found = timed("orders", dirty, order_dependencies())
   var replaced = 0, right = 0
   for change in found.changes {
     if change.after is none { continue }
@@ -182,6 +188,61 @@ fn many_keys(height: Size) {
   if conflicts.size != height / 2 { panic("each pair of rows should have one conflict") }
 }
 
+fn timed_fill(name: Str, input: Table, dependencies: [Dependency]) -> Filling {
+  start = Clock.monotonic()
+  found = rowmend.fill_unknowns(input, dependencies)
+  took = Clock.monotonic() - start
+  Console.print("{name}: {found.fills.size} fills and {found.gaps.size} gaps, in {took}")
+  found
+}
+
+// Orders in which one cell in fifty is blank. Nothing determines a zip, so a sixth of them stay so.
+fn blank_orders(height: Size) {
+  var rng = random.new(3)
+  clean = clean_orders(edit rng, height)
+  var input = copy clean
+  for edit cells in input.rows {
+    for edit each in cells {
+      if rng.below(50) == 0 { each.value = none }
+    }
+  }
+
+  found = timed_fill("blank orders", input, order_dependencies())
+  if found.fills.size < 4 * found.gaps.size { panic("too few blanks were filled") }
+  for fill in found.fills {
+    column = clean.columns.find(fill.column) else panic("a fill names a column")
+    if clean.rows[fill.row][column].value != fill.value { panic("a fill is wrong") }
+  }
+}
+
+// A name passes from row to row, by phone and by email in turn. Each fill adds a row to that name's
+// group, where every county waits in vain. As many rows again have proposals that clash together,
+// in every round.
+fn waiting_fills(height: Size) {
+  rows = List<List<Text>>.filled_by(height, row => {
+    ["p{row / 2}", "e{(row + 1) / 2}", if row == height - 1 { "Ann" } else { "" }, ""]
+  })
+
+  stuck = List<List<Text>>.filled_by(height, row => {
+    if row == 0 { ["q", "f0", "Bob", ""] } else { ["q", "f{row}", "", "c{row}"] }
+  })
+
+  input = Table.from_text(["phone", "email", "name", "county"], rows + stuck, unknown: "")
+  found = timed_fill("waiting fills", input, [
+    depends("name", ["phone"]),
+    depends("name", ["email"]),
+    depends("county", ["name"]),
+  ])
+
+  if found.fills.size != height - 1 or found.fills[height - 2].round != height - 1 {
+    panic("each round should fill one name")
+  }
+
+  if found.gaps.count(gap => gap.reason is :would_clash(_, _, _)) != height - 1 {
+    panic("every proposal of Bob should clash")
+  }
+}
+
 // Ten times the rows would take a hundred times as long if the time grew as their square. The limit
 // leaves room for cache misses and a busy machine.
 fn check_growth<E>(height: Size, repair_shape: fn(Size) fails E) {
@@ -209,4 +270,6 @@ fn main() {
   check_growth(height / 10, rows => noise("noise", rows, 4))
   check_growth(height / 200, rows => noise("wide noise", rows, 30))
   many_keys(500)
+  check_growth(max(height, 1_000_000), blank_orders)
+  check_growth(max(height, 100_000), waiting_fills)
 }

@@ -103,6 +103,20 @@ test "proposals that clash together are all dropped" {
   ]
 }
 
+test "a dropped proposal is made again in later rounds, and stops others there" {
+  input = sample("shop zip town county", ["s 1 Ayr ?", "? 1 ? N", "? 1 ? S", "s ? ? N"])
+  found = rowmend.fill_unknowns(input, declare("shop > zip, {chain}"))
+  expect found.fills.map(fill => (fill.row, fill.column)) == [(3, "zip")]
+  expect gap_lines(found).last()
+    == `row 3, town: still unknown, since "Ayr" would clash with row 2 under town -> county`
+}
+
+test "a cell that too few rows offered is filled once a fill makes them enough" {
+  found =
+    fill_contacts(["p1 e1 ?", "p1 e2 Ann", "p1 e3 ?", "p2 e3 Ann", "p3 e3 Ann"], enough_rows: 2)
+  expect found.fills.map(fill => (fill.round, fill.row)) == [(1, 2), (2, 0)]
+}
+
 test "proposals that agree are all filled" {
   expect fill_lines(fill_towns(["1 Ayr ?", "1 ? N", "1 ? N"])) == [
     `1: row 1, town: unknown -> "Ayr", since zip "1" has town "Ayr" in row 0`,
