@@ -9,9 +9,10 @@ import ./core/conflicts as locks
 import ./core/filling
 import ./core/fills
 import ./core/promises {
-  has_locked_conflict, invents_nothing, is_justified, is_well_formed, keeps_locked_cells,
-  keeps_unconnected_rows, lists_changes, misses_no_pair, obeys, obeys_where_unlocked, opposes,
-  reports_conflicts, reports_violations,
+  adds_no_violation, keeps_known_values, lists_gaps, never_guesses, with_fills, has_locked_conflict,
+  invents_nothing, is_justified, is_well_formed, keeps_locked_cells, keeps_unconnected_rows,
+  lists_changes, misses_no_pair, obeys, obeys_where_unlocked, opposes, reports_conflicts,
+  reports_violations,
 }
 import ./core/solver
 import ./core/tables
@@ -142,6 +143,20 @@ pub fn find_violations(input: Table, dependencies: [Dependency]) -> List<Violati
 // Violations and conflicting locks don't stop it.
 pub fn fill_unknowns(input: Table, dependencies: [Dependency], enough_rows: Size = 1) -> Filling
     fails InvalidInput {
+  claim succeeds == is_well_formed(input, dependencies)
+  claim if succeeds { keeps_locked_cells(input, result.filled) }
+  claim if succeeds { keeps_known_values(input.rows, result.filled.rows) }
+  claim if succeeds {
+    every dependency in dependencies { adds_no_violation(input, dependency, result.filled) }
+  }
+
+  claim if succeeds { result.filled.rows == with_fills(input, result.fills) }
+  claim if succeeds {
+    never_guesses(input, dependencies, enough_rows, result.fills)
+  }
+
+  claim if succeeds { lists_gaps(result.filled, dependencies, result.gaps) }
+
   filling.fill(input, tables.rules_for(input, dependencies), enough_rows)
 }
 

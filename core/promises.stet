@@ -2,6 +2,7 @@
 // and they call none of the package's code.
 
 import ./changes { Change, Evidence }
+import ./fills { Fill, Gap }
 import ./tables { Cell, Dependency, Table }
 import ./violations { Scope, Violation }
 
@@ -413,4 +414,116 @@ pub spec fn is_justified(
       or (change.after == evidence.value
         and change.column == dependency.to
         and evidence.support > 0))
+}
+
+// Every value that the first rows know is in the same place in the second.
+pub spec fn keeps_known_values(before: [List<Cell>], after: [List<Cell>]) -> Bool {
+  after.size == before.size and every row, cells in before {
+    after[row].size == cells.size and every column, cell in cells {
+      cell.value is none or after[row][column].value == cell.value
+    }
+  }
+}
+
+// Two rows only break the dependency in the output if they did in the input.
+pub spec fn adds_no_violation(input: Table, dependency: Dependency, output: Table) -> Bool {
+  output.rows.size == input.rows.size and every a, one in output.rows {
+    every b, other in output.rows {
+      if breaks(input.columns, dependency, one, other) {
+        breaks(input.columns, dependency, input.rows[a], input.rows[b])
+      }
+    }
+  }
+}
+
+pub spec fn with_value(rows: [List<Cell>], row: Int, column: Int, value: Text) -> [List<Cell>] {
+  if not (0 <= row < rows.size and 0 <= column < rows[row].size) { return rows }
+  cell = Cell { value, trust: rows[row][column].trust }
+  rows.with_item_at(row, rows[row].with_item_at(column, cell))
+}
+
+// The input's rows, with these fills written in.
+pub spec fn with_fills(input: Table, fills: [Fill]) -> [List<Cell>] {
+  last = fills.last() else return input.rows
+  before = with_fills(input, fills[..fills.size - 1])
+  with_value(before, last.row, position(input.columns, last.column), last.value)
+}
+
+pub spec fn fills_before(fills: [Fill], round: Int) -> [Fill] {
+  fills.filter(fill => fill.round < round)
+}
+
+// The cell is unknown, and its row has the evidence's key. The witness is the earliest row that has
+// the key and the value, and the support is the number of such rows.
+pub spec fn is_offer(
+  columns: [Text],
+  rows: [List<Cell>],
+  row: Int,
+  column: Int,
+  evidence: Evidence,
+) -> Bool {
+  Evidence { dependency, key, value, witness, support } = evidence
+  0 <= row < rows.size
+    and column == position(columns, dependency.to)
+    and value_at(rows[row], column) is none
+    and key.size == dependency.from.size
+    and (every at, name in dependency.from {
+      value_at(rows[row], position(columns, name)) == key[at]
+    })
+    and witness < rows.size
+    and says(columns, dependency, rows[witness], key, value)
+    and (every earlier in 0..witness { not says(columns, dependency, rows[earlier], key, value) })
+    and support == rows.count(cells => says(columns, dependency, cells, key, value))
+}
+
+// In these rows, one of the caller's dependencies offers the fill's value from enough of them.
+pub spec fn follows(
+  columns: [Text],
+  rows: [List<Cell>],
+  dependencies: [Dependency],
+  enough_rows: Int,
+  fill: Fill,
+) -> Bool {
+  dependencies.has(fill.evidence.dependency)
+    and fill.value == fill.evidence.value
+    and fill.evidence.support >= enough_rows
+    and is_offer(columns, rows, fill.row, position(columns, fill.column), fill.evidence)
+}
+
+// Each fill follows from the input and the fills of earlier rounds.
+pub spec fn never_guesses(
+  input: Table,
+  dependencies: [Dependency],
+  enough_rows: Int,
+  fills: [Fill],
+) -> Bool {
+  every fill in fills {
+    follows(
+      input.columns,
+      with_fills(input, fills_before(fills, fill.round)),
+      dependencies,
+      enough_rows,
+      fill,
+    )
+  }
+}
+
+// The cell is unknown, and some dependency names its column.
+pub spec fn is_gap(output: Table, dependencies: [Dependency], row: Int, name: Text) -> Bool {
+  0 <= row < output.rows.size
+    and value_at(output.rows[row], position(output.columns, name)) is none
+    and any dependency in dependencies { dependency.to == name or dependency.from.has(name) }
+}
+
+pub spec fn names_gap(gaps: [Gap], row: Int, name: Text) -> Bool {
+  any gap in gaps { gap.row == row and gap.column == name }
+}
+
+pub spec fn lists_gaps(output: Table, dependencies: [Dependency], gaps: [Gap]) -> Bool {
+  (every gap in gaps { is_gap(output, dependencies, gap.row, gap.column) })
+    and every row in 0..output.rows.size {
+      every name in output.columns {
+        if is_gap(output, dependencies, row, name) { names_gap(gaps, row, name) }
+      }
+    }
 }
