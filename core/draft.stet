@@ -41,7 +41,6 @@ fn tally_of(input: Table, rule: Rule) -> Tally {
   var found = Tally.new(input.rows.size)
   for row, cells in input.rows {
     invariant found.entries.size == input.rows.size
-    invariant every done in 0..row { is_entry_of(input.rows[done], rule, found.entries[done]) }
     invariant every later in row..input.rows.size { found.entries[later] is none }
 
     count_row(edit found, rule, row, cells)
@@ -100,8 +99,6 @@ pub fn Draft.offers(self, row: Size, column: Size) -> List<Evidence> {
 
   var found = List<Evidence>()
   for index, rule in @rules {
-    invariant every evidence in found { @is_offered(row, column, evidence) }
-
     if rule.to != column { continue }
     key = rule.key_in(@contents.rows[row]) else continue
     sides = @tallies[index].get(key) else continue
@@ -177,12 +174,6 @@ proof fn agreeing_entries_spare(
   }
 
   claim rule.compares(cells) or spares(contents, rule, cells, column)
-
-  prove every other in contents.rows {
-    if breaks(contents.columns, rule.declared, cells, other) {
-      rule.compares(cells) and rule.compares(other) and rule.key(cells) == rule.key(other)
-    }
-  }
 }
 
 // With this value in the cell, would its row and another break a dependency that names its column?

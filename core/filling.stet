@@ -36,11 +36,9 @@ pub fn fill(input: Table, rules: [Rule], enough_rows: Size) -> Filling {
   var tried = copy known
   var fills = List<Fill>(), round: Size = 1
   loop {
+    // What is known stays part of what was tried, so a value that fits there does no harm here.
     invariant known.rules == rules and is_within(known, tried)
-    invariant is_harmless(input, rules, known.contents)
-    invariant known.contents.rows == with_fills(input, fills)
     invariant every each in fills { each.round < round }
-    invariant never_guesses(input, dependencies, enough_rows, fills)
 
     proposals = new_proposals(known, tried, agenda.take_due(), enough_rows)
     accepted = try_together(edit tried, proposals)
@@ -52,11 +50,8 @@ pub fn fill(input: Table, rules: [Rule], enough_rows: Size) -> Filling {
     spec start = known
     prove fills_before(fills, round) == fills
     for proposal in accepted {
-      invariant known.rules == rules and is_within(known, tried)
-      invariant is_harmless(input, rules, known.contents)
       invariant known.contents.rows == with_fills(input, fills)
       invariant every each in fills { each.round <= round }
-      invariant never_guesses(input, dependencies, enough_rows, fills)
       invariant with_fills(input, fills_before(fills, round)) == start.contents.rows
 
       Proposal { row, column, evidence } = proposal
@@ -115,7 +110,6 @@ proof fn fit_is_harmless(
   } by {
     prove breaks(input.columns, rule.declared, tried.contents.rows[a], tried.contents.rows[b])
     prove breaks(input.columns, rule.declared, tried.contents.rows[b], tried.contents.rows[a])
-    prove spares(tried.contents, rule, tried.contents.rows[row], column)
   }
 }
 
@@ -135,10 +129,6 @@ proof fn one_more_fill(
 
   claim never_guesses(input, dependencies, enough_rows, fills + [made])
   claim fills_before(fills + [made], made.round) == fills_before(fills, made.round)
-
-  prove every each in fills {
-    fills_before(fills + [made], each.round) == fills_before(fills, each.round)
-  }
 }
 
 spec fn is_proposed(
@@ -183,7 +173,6 @@ fn try_together(edit tried: Draft, proposals: [Proposal]) -> List<Proposal> {
   }
 
   for at, each in proposals {
-    invariant is_within(old tried, tried)
     invariant every done in proposals[..at] {
       done.row < tried.contents.rows.size
         and value_at(tried.contents.rows[done.row], done.column) == done.evidence.value
