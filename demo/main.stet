@@ -1,4 +1,5 @@
-// Repairs a small file of orders, and prints the table and the reason for each change.
+// Repairs a small file of orders and fills its blanks. Prints the table, and the reason for each
+// change, fill and gap.
 
 import csv
 import rowmend { Dependency, Table }
@@ -14,16 +15,21 @@ fn main() {
   input.trust_column("product", :weight(2))
   input.trust_row(0, :locked)
 
-  found = rowmend.repair(input, [
+  dependencies = [
     Dependency { from: ["zip"], to: "town" },
     Dependency { from: ["town"], to: "county" },
     Dependency { from: ["code"], to: "product" },
     Dependency { from: ["product"], to: "code" },
-  ])
+  ]
 
-  var rows = found.repaired.rows.map(cells => cells.map(cell => "{cell.value else "?"}"))
+  found = rowmend.repair(input, dependencies)
+  filling = rowmend.fill_unknowns(found.repaired, dependencies)
+
+  var rows = filling.filled.rows.map(cells => cells.map(cell => "{cell.value else "?"}"))
   rows.insert(0, input.columns)
   Console.print(unicode.format_table(rows, []))
   for change in found.changes { Console.print("{change}") }
   Console.print("total cost: {found.cost()}")
+  for fill in filling.fills { Console.print("{fill}") }
+  for gap in filling.gaps { Console.print("{gap}") }
 }

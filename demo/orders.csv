@@ -7,3 +7,4 @@ zip,town,county,code,product
 5202,Redcliff,South,W-1,washer
 5202,Redcliff,East,W-1,wahser
 6303,Elmstead,,S-4,screw
+4101,,North,S-4,screw
