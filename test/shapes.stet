@@ -1,6 +1,6 @@
-// Repairs random tables of many shapes and sizes, and every table of a tiny world. The proofs cover
-// what a repair returns, but not that it does return, so this looks for a panic or an endless
-// search. The first argument, if there is one, is the number of random tables.
+// Repairs and fills random tables of many shapes and sizes, and every table of a tiny world. The
+// proofs cover what a call returns, but not that it does return, so this looks for a panic or an
+// endless search. The first argument, if there is one, is the number of random tables.
 
 import random
 import rowmend { Cell, Dependency, Effort, Table, Trust }
@@ -68,17 +68,28 @@ fn changes_in(input: Table, dependencies: [Dependency], effort: Effort) -> Size 
   found.changes.size
 }
 
+fn fills_in(input: Table, dependencies: [Dependency]) -> Size {
+  found = rowmend.fill_unknowns(input, dependencies)
+  if not rowmend.fill_unknowns(found.filled, dependencies).fills.is_empty() {
+    panic("filling again should fill nothing")
+  }
+
+  found.fills.size
+}
+
 fn random_tables(count: Size) {
-  var changes = 0
+  var changes = 0, fills = 0
   for seed in 0..count {
     var rng = random.new(u64(seed))
     input = random_table(edit rng)
     dependencies = random_dependencies(edit rng, input.columns)
     changes += changes_in(input, dependencies, random_effort(edit rng))
+    fills += fills_in(input, dependencies)
   }
 
-  Console.print("{count} random tables: {changes} changes")
+  Console.print("{count} random tables: {changes} changes, {fills} fills")
   if changes < count { panic("the tables should need repairs") }
+  if fills < count { panic("the tables should have cells to fill") }
 }
 
 // Tries each way to fill three rows of three columns with these cells, apart from the rows' order.
@@ -98,19 +109,19 @@ fn tiny_tables(dependencies: [Dependency]) {
     }
   }
 
-  var changes = 0
+  var changes = 0, fills = 0
   for i, first in rows {
     for j in i..rows.size {
       for third in rows[j..] {
         input = Table { columns: ["a", "b", "c"], rows: [copy first, copy rows[j], third] }
         changes += changes_in(input, dependencies, Effort {})
+        fills += fills_in(input, dependencies)
       }
     }
   }
 
-  Console.print(
-    "every tiny table under {dependencies.map(each => "{each}").join("; ")}: {changes} changes"
-  )
+  declared = dependencies.map(each => "{each}").join("; ")
+  Console.print("every tiny table under {declared}: {changes} changes, {fills} fills")
 }
 
 fn depends(to: Str, from: [Text]) -> Dependency { Dependency { from: copy from, to } }
