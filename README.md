@@ -1,5 +1,5 @@
 # rowmend
-Proposes low-cost cell changes that make a table obey rules such as "one product code, one name", even when the rules overlap. You say which columns determine which others, and how far you trust each cell. You get back a repaired copy of the table, and the evidence for each change.
+Proposes low-cost cell changes that make a table obey rules such as "one product code, one name", even when the rules overlap. You say which columns determine which others, and how far you trust each cell. You get back a repaired copy of the table, and the evidence for each change. A second call fills the unknown cells that other rows settle.
 
 Add it to a Stet project with `stet add PATH/TO/THIS/FOLDER local/rowmend`, and then:
 
@@ -12,22 +12,30 @@ fn main() {
     ["4101", "Ashby", "North"],
     ["4101", "Ashbey", "North"],
     ["4101", "Redcliff", "South"],
-  ])
+    ["4101", "", "North"],
+  ], unknown: "")
 
   input.trust_row(0, :locked)
   input.rows[3][1].trust = :weight(5)
 
-  found = rowmend.repair(input, [
+  dependencies = [
     Dependency { from: ["zip"], to: "town" },
     Dependency { from: ["town"], to: "county" },
-  ])
+  ]
 
+  found = rowmend.repair(input, dependencies)
   for change in found.changes { Console.print("{change}") }
+
+  filling = rowmend.fill_unknowns(found.repaired, dependencies)
+  for fill in filling.fills { Console.print("{fill}") }
+  for gap in filling.gaps { Console.print("{gap}") }
 }
 ```
 ```text
 row 2, town: "Ashbey" -> "Ashby", since zip "4101" has town "Ashby" in row 0 and 1 other
 row 3, zip: "4101" -> unknown, since zip "4101" has town "Ashby" in row 0 and 1 other, unlike this row
+row 4, town: unknown -> "Ashby", since zip "4101" has town "Ashby" in row 0 and 2 others
+row 3, zip: still unknown, since nothing offers a value
 ```
 demo/main.stet does the same for a CSV file.
 
@@ -41,8 +49,9 @@ demo/main.stet does the same for a CSV file.
 | `repair(input, dependencies)` | Returns the `repaired` table, its `changes` and their `cost()`. It fails with `LockedConflicts` if locked cells contradict each other. |
 | `repair_around_conflicts(input, dependencies)` | Returns a repair and those conflicts. It leaves no violation that isn't among them. |
 | `find_violations(input, dependencies)` | Lists the groups of rows that break a declared dependency, and changes nothing. |
+| `fill_unknowns(input, dependencies, enough_rows: 1)` | Returns the `filled` table, its `fills` and its `gaps`. Violations and conflicting locks don't stop it. The other calls fill nothing. |
 
-All three fail with `InvalidInput` for a repeated column name, a row of the wrong width or a dependency on a missing column. The repairs take an optional `Effort`, which trades time against cost. Raise its limits with care: with all of them lifted, a dozen rows can take ten seconds.
+All four fail with `InvalidInput` for a repeated column name, a row of the wrong width or a dependency on a missing column. The repairs take an optional `Effort`, which trades time against cost. Raise its limits with care: with all of them lifted, a dozen rows can take ten seconds.
 
 ## When locks conflict
 Take the columns where two rows have the same locked, known value, and add every column that a dependency determines from those so far. The rows conflict if they have different locked, known values in one of these columns, whatever their other cells hold. So under zip -> town and town -> county, one locked zip can't have two locked counties:
@@ -51,7 +60,7 @@ locked cells conflict: zip "1" has county "N" in row 0 but "S" in row 1
 ```
 The conflicts of declared dependencies come first. Each further one has the dependency that its chain implies, with no key column to spare, and sets some new pair of rows against each other. **A contradiction that takes three or more rows to show isn't reported.**
 
-## What you get back
+## What a repair gives you
 | `change.kind()` | Meaning |
 |-|-|
 | `:corrected` | The cell took the value that a dependency gives it, which another row had in the input. |
@@ -62,6 +71,27 @@ A change's `evidence` names the dependency, the key, the value that stands, a `w
 
 **An unknown may hide a contradiction.** Under zip -> town and town -> county, two rows with one zip and two counties obey both once a town is unknown, though no town could ever be filled in. Declare zip -> county too, to keep one zip from having two counties.
 
+## Filling unknown cells
+**A fill is only as right as the rows that it comes from.** One typo can be copied into every blank that shares its key, and those fills count as known in the next round. So repair first, and raise `enough_rows` if a lone row shouldn't be believed. A value that a repair wrote counts as a row like any other.
+
+Filling goes in rounds, until one fills nothing. Each works from the table as it began, and weights play no part.
+1. A declared dependency *offers* a value to an unknown cell in its `to` column, if the row's whole key is known and another row has that key and value.
+2. The cell gets a *proposal* if it isn't locked, all its offers are of one value, and one dependency offers that from `enough_rows` rows. 0 acts as 1.
+3. A proposal *clashes* if, once it's written, its row and another break a dependency that names its column. Each is tried alone, and dropped if it clashes.
+4. The rest are tried together. Those that then clash are dropped, and the others are filled.
+
+The `fills` are in order of `round`, `row` and `column`. Each has its `value`, and `evidence` with the first dependency that offered it from enough rows, the key, the earliest of those rows as the `witness`, and their number as the `support`.
+
+The `gaps` are the cells that are still unknown, in columns that some dependency names, in order of `row` and `column`. Each has the first reason that applies in the last round:
+
+| `gap.reason` | Meaning |
+|-|-|
+| `:locked` | The cell is locked. |
+| `:no_offer` | Nothing offers a value. |
+| `:disputed(one, other)` | Two values are offered. Each is an `Evidence`, with its `value`, `dependency` and `witness`. |
+| `:too_few(value, rows)` | No dependency offers the value from more than `rows` rows. |
+| `:would_clash(value, dependency, other_row)` | The value would break the dependency with that row, perhaps only once other proposals are written too. |
+
 ## How it works
 Rows with the same key form a group, which votes on its value by what each row would pay to lose (core/vote.stet). Each losing row finds its cheapest way to agree or to leave, counting the changes that this forces under other dependencies (core/plans.stet). A group's value is overturned wherever that lowers the total (core/appeals.stet), and for the dearest rows, up to four groups are overturned together (core/joint_appeals.stet). A group may be left with no value, but is then charged for mending any contradiction that this hides. Last, the cells that were given up are filled from the rows that support them (core/board.stet).
 
@@ -69,8 +99,12 @@ A million rows of six columns, under five dependencies and with 2% of the cells 
 
 Conflicts are found apart from the repair (core/conflicts.stet), by one pass over the table for each set of locked columns that leads to another. With two locked columns, that adds under a second to a million rows. Locks scattered over a chain of 50 columns make over a thousand passes, or 4 seconds for 50,000 rows. Where such sets outnumber the rows with locks, every two of those rows are compared instead, so the time grows as their square: 3,000 rows under 60 tangled dependencies take about 6 seconds.
 
+Filling judges a cell only when some dependency comes to offer it enough rows (core/agenda.stet), so a round doesn't read the whole table. A million rows of six columns with 2% of the cells blank take 3 to 5 seconds, and 100,000 rounds of one fill each take under a second. It holds two more copies of the table while it works.
+
 ## What's proved, and what's tested
 **Proved,** for every call that returns or fails, whatever its `Effort`. The claims are in rowmend.stet, and their terms in core/promises.stet. They're proved of the search itself, and not by checking its answer.
+
+Of repairs, violations and conflicts:
 - No two rows with known values break a dependency in the repaired table, apart from locked rows that `repair_around_conflicts` lists.
 - No locked cell changes. `trust_row` and `trust_column` set the trust of just the cells that they name.
 - Every known value in the repaired table is in the same column of the input, and the table keeps its shape and its trust.
@@ -82,12 +116,22 @@ Conflicts are found apart from the repair (core/conflicts.stet), by one pass ove
 - Two rows are on different sides of a listed conflict exactly when they conflict, by the rule above. Each row that is listed has that key and value, locked, and the conflict's dependency follows from the declared ones. Locked rows that break a declared dependency are listed under it.
 - A call is refused exactly when the input is malformed, or for `repair`, when two rows conflict.
 
-**Where the proofs stop.** They don't say that a call returns, that a repair is cheap, or that a cell is corrected where it could be, and not just blanked. The search still has indexes and assumptions, such as "an old value that fits is put back", that are checked as it runs and would panic.
+Of filling:
+- Only unlocked, unknown cells change, and the table keeps its shape and its trust.
+- Two rows break a dependency in the filled table only if they did in the input.
+- The filled table is the input with the listed fills written in.
+- Each fill's evidence is true of the input with just the earlier rounds' fills: the cell is unknown, its row has the key of a declared dependency, the witness is the earliest row with that key and value, and `support` is the exact count, and at least `enough_rows`.
+- The gaps name every cell that's still unknown in a column that a dependency names, and no other.
+- The call is refused exactly when the input is malformed.
+
+**Where the proofs stop.** They don't say that a call returns, that a repair is cheap, that a cell is corrected where it could be, and not just blanked, or that a cell is filled where it could be. The search still has indexes and assumptions, such as "an old value that fits is put back", that are checked as it runs and would panic.
 
 **Only tested:**
-- A repair finishes, without a panic. That's tried on thousands of small tables, on 1,000 of many shapes with up to 2,000 rows and 13 columns, on a million tiny ones (test/shapes.stet), and on a few large ones, whose time has to keep roughly in proportion to their rows (test/large.stet).
+- A repair or a filling finishes, without a panic. That's tried on thousands of small tables, on 1,000 of many shapes with up to 2,000 rows and 13 columns, on a million tiny ones (test/shapes.stet), and on a few large ones, whose time has to keep roughly in proportion to their rows (test/large.stet).
 - A cell is made unknown only if no supported value fits, and a change that lost to equal evidence has `is_tie`. Both are tried on thousands of small tables.
 - The order of violations and conflicts, and that none is listed twice for one declaration. Also that a conflict through a chain has no key column to spare, lists all its rows and sets a new pair against each other (tests/conflicts.tests).
+- Filling fills just the cells that its rules say, each once and in the right round, with the first dependency as evidence. The fills and gaps are in order, and each gap has the right reason. All that is compared with a slow version of the rules on 2,000 small tables (tests/rounds.tests).
+- Reordering the rows or the dependencies doesn't change what a cell is filled with, and filling again fills nothing. Both are tried on 6,000 small tables.
 - Hiding stays rare. Of about 18,600 repairs of three to five rows under zip -> town and town -> county, with weights of 1, 5 and 100, 11.5% hide a contradiction. None costs over twice the cheapest repair that hides nothing (tests/cost.tests).
 - The rest of `is_tie`, `kind()`, `cost()`, `Table.from_text`, which fault an `InvalidInput` names and the wording of messages, by examples.
 - The cost is low. With one dependency it's the least possible. With several, finding the least is NP-hard, and **no bound is promised.** On about 2,400 small random tables with weights from 1 to 400, each repair is compared with the cheapest that leaves unconnected rows alone and hides no contradiction. One costs over twice as much, at 9 times (tests/cost.tests). In a run twenty times as long, 99.5% cost no more than that cheapest, and the worst cost 19 times as much. With weights further apart it can be worse still. In a large table, only the dearest rows get joint appeals, unless you raise `Effort.joint_tries`.
