@@ -4,7 +4,7 @@
 None.
 
 ## Rules that must always hold
-Rules 2 and 4 are for every call. The rest of the first seven are about a repair.
+Rules 2 and 4 are for every call. The rest of the first seven are about a repair. Rules 2, 5, 6 and 9 hold of the text that I save too.
 
 1. In my repaired table, no two rows with known values break a dependency that I declared.
 2. A cell that I locked never changes.
@@ -16,6 +16,8 @@ Rules 2 and 4 are for every call. The rest of the first seven are about a repair
 8. Filling never guesses. Every filled cell is listed, and follows by a declared dependency from cells that I gave or that an earlier round filled.
 9. Filling changes only unknown cells that I haven't locked, and never makes two rows break a dependency that they didn't break before.
 10. Reordering my rows or my dependencies doesn't change what any cell is filled with, and filling the result again fills nothing.
+11. A cell that I read as a mark never counts as a value: it doesn't group rows, win a vote or fill a blank.
+12. A table gets the same changes, fills and gaps whichever of my marks its blanks are spelled with.
 
 ## Other rules
 - If the evidence is tied, the earliest row's value wins, unless another is cheaper under the other dependencies. Either way the change is flagged as a tie.
@@ -38,3 +40,4 @@ Rules 2 and 4 are for every call. The rest of the first seven are about a repair
 - Filling can't tell a repair's unknowns from the blanks that I gave, and fills either kind.
 - Every cell that filling leaves unknown is a gap, if a dependency names its column, even one that always holds. Its reason is the first that applies in the last round: locked, no offer, disputed, too few rows, or a clash.
 - Where a gap could name several values, dependencies or rows, the choice may change with the order of the input. A proposal that clashes alone names such a clash, and not one with another proposal.
+- A cell that was read as a mark, and is still unknown, is saved with the mark that it had. Any other would change a locked cell or an untouched row, with no change listed. The mark that I choose is only for cells that had a value.
