@@ -42,13 +42,19 @@ InvalidInput is Shown {
   }
 }
 
-// Makes a table whose cells all have a weight of 1. A cell that equals `unknown`, such as "" or
-// "NULL", becomes unknown.
-pub fn Table.from_text(columns: [Text], rows: [List<Text>], unknown: Str? = none) -> Table {
+// Makes a table whose cells all have a weight of 1. A cell is unknown if its whole text is
+// `unknown` or one of the `marks`, such as "" or "NULL".
+pub fn Table.from_text(
+  columns: [Text],
+  rows: [List<Text>],
+  unknown: Str? = none,
+  marks: [Text] = [],
+) -> Table {
   Table {
     columns: copy columns,
     rows: rows.map(row => row.map(text => {
-      Cell { value: if unknown is some(mark) and text == mark { none } else { some(text) } }
+      is_mark = (unknown is some(mark) and text == mark) or marks.has(text)
+      Cell { value: if is_mark { none } else { some(text) } }
     })),
   }
 }
