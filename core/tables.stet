@@ -59,6 +59,26 @@ pub fn Table.from_text(
   }
 }
 
+// Returns the rows as text, with no header. `original` and `marks` are what the table was read
+// with, and it has to have the same shape still. An unknown cell keeps the mark that it had there,
+// and one that had a value is written as `blanked`.
+//
+// The table doesn't remember its marks, so that cells are equal however their blanks were spelled.
+pub fn Table.to_text(
+  self,
+  original: [List<Text>],
+  marks: [Text],
+  blanked: Str = "",
+) -> List<List<Text>> {
+  require original.size == @rows.size
+  require every row, texts in original { texts.size == @rows[row].size }
+
+  List.filled_by(original.size, row => List.filled_by(original[row].size, column => {
+    text = original[row][column]
+    @rows[row][column].value else if marks.has(text) { text } else { "{blanked}" }
+  }))
+}
+
 // Gives every cell of a column the same trust.
 pub fn Table.trust_column(edit self, name: Str, trust: Trust) fails InvalidInput {
   claim succeeds == (promises.is_well_formed(old self, []) and (old @columns).has(name))

@@ -1,9 +1,9 @@
-// Tables that are read from text with several marks for unknown.
+// Tables that are read from text with several marks for unknown, and written as text again.
 
 import random
 import rowmend { Cell, Dependency, Table }
 import ../core/samples { declare, sample }
-import ./model { random_case }
+import ./model { Case, column_of, random_case }
 
 const columns: List<Text> = ["zip", "town", "county"]
 const usual_marks: List<Text> = ["", "N/A", "-"]
@@ -20,13 +20,16 @@ fn read_towns(rows: [List<Text>], marks: [Text] = usual_marks) -> Table {
 }
 
 test "a mark doesn't win a vote, and is filled" {
-  found = rowmend.repair(read_towns(texts(["1 N/A N", "1 N/A N", "1 Ayr N"])), chain())
+  rows = texts(["1 N/A N", "1 N/A N", "1 Ayr N"])
+  found = rowmend.repair(read_towns(rows), chain())
   expect found.changes == []
   filling = rowmend.fill_unknowns(found.repaired, chain())
   expect filling.fills.map(fill => "{fill}") == [
     `row 0, town: unknown -> "Ayr", since zip "1" has town "Ayr" in row 2`,
     `row 1, town: unknown -> "Ayr", since zip "1" has town "Ayr" in row 2`,
   ]
+
+  expect filling.filled.to_text(rows, usual_marks) == texts(List<Text>.filled(3, "1 Ayr N"))
 }
 
 test "a mark doesn't group rows, in whatever order the marks are named" {
@@ -70,6 +73,51 @@ test "one mark and several may be named together" {
     == [[Cell { value: none }, Cell { value: none }, Cell { value: "x" }]]
 }
 
+test "a cell that a repair blanked is written with the chosen mark, or as empty text" {
+  rows = texts(["1 Ayr N", "1 Ayr N", "1 Rye S"])
+  var input = read_towns(rows)
+  input.rows[2][1].trust = :weight(5)
+  input.rows[2][2].trust = :weight(5)
+  repaired = rowmend.repair(input, chain()).repaired
+  expect repaired.to_text(rows, usual_marks) == texts(["1 Ayr N", "1 Ayr N", "_ Rye S"])
+  expect repaired.to_text(rows, usual_marks, blanked: "NULL")
+    == texts(["1 Ayr N", "1 Ayr N", "NULL Rye S"])
+}
+
+test "corrections and fills are written" {
+  rows = texts(["1 Ayr N", "1 Ayr N", "1 Ayrr N", "1 - _"])
+  found = rowmend.repair(read_towns(rows), chain())
+  expect found.changes.map(change => "{change.before} {change.after else "?"}") == ["Ayrr Ayr"]
+  filling = rowmend.fill_unknowns(found.repaired, chain())
+  expect filling.fills.map(fill => (fill.round, fill.row, fill.column))
+    == [(1, 3, "town"), (2, 3, "county")]
+  expect filling.filled.to_text(rows, usual_marks) == texts(List<Text>.filled(4, "1 Ayr N"))
+}
+
+test "a blank that is still unknown keeps its own mark, locked or not" {
+  rows = texts(["1 Ayr N", "1 Ayr N", "1 Rye S", "1 N/A -", "_ - N/A"])
+  var input = read_towns(rows)
+  input.trust_row(3, :locked)
+  repaired = rowmend.repair(input, chain()).repaired
+  output = each(repaired, rowmend.fill_unknowns(repaired, chain()).filled)
+  expect output.to_text(rows, usual_marks, blanked: "NULL")
+    == texts(["1 Ayr N", "1 Ayr N", "NULL Rye S", "1 N/A -", "_ - N/A"])
+}
+
+test "a table that was read with one mark keeps it too" {
+  rows = texts(["1 NULL _"])
+  expect Table.from_text(columns, rows, unknown: "NULL").to_text(rows, ["NULL"]) == rows
+}
+
+test "known values are written exactly as they stand" {
+  rows: List<List<Text>> = [[" 1 ", "a,\"b\"\n", "Åre"], ["n/a", "NULL", "--"]]
+  expect read_towns(rows).to_text(rows, usual_marks, blanked: "NULL") == rows
+}
+
+test "a table with no rows gives no rows of text" {
+  expect rowmend.repair(read_towns([]), chain()).repaired.to_text([], usual_marks) == []
+}
+
 // Writes a table out as an export might, with any of the marks for each blank.
 fn exported(input: Table, seed: u64) -> List<List<Text>> {
   var rng = random.new(seed)
@@ -88,4 +136,27 @@ test "a table is read the same however its blanks are spelled" {
 
     expect input == wanted
   }
+}
+
+test "the saved text differs from the export by just the listed changes and fills" {
+  var blanked = 0, kept = 0
+  for seed in 0..500 {
+    Case { input, dependencies } = random_case(u64(seed), 12, 5)
+    rows = exported(input, u64(seed))
+    (found, _) = rowmend.repair_around_conflicts(input, dependencies)
+    filling = rowmend.fill_unknowns(found.repaired, dependencies)
+
+    var wanted = copy rows
+    for change in found.changes {
+      wanted[change.row][column_of(input, change.column)] = change.after else "NULL"
+    }
+
+    expect found.repaired.to_text(rows, usual_marks, blanked: "NULL") == wanted
+    for fill in filling.fills { wanted[fill.row][column_of(input, fill.column)] = fill.value }
+    expect filling.filled.to_text(rows, usual_marks, blanked: "NULL") == wanted
+    blanked += wanted.count(row => row.has("NULL"))
+    kept += wanted.count(row => row.has("N/A"))
+  }
+
+  expect blanked > 100 and kept > 100
 }
