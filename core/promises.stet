@@ -527,3 +527,39 @@ pub spec fn lists_gaps(output: Table, dependencies: [Dependency], gaps: [Gap]) -
       }
     }
 }
+
+// The table has the shape of these rows. A cell is unknown if its text is a mark, and otherwise it
+// has that text.
+pub spec fn is_read_from(input: Table, rows: [List<Text>], marks: [Text]) -> Bool {
+  input.rows.size == rows.size and every row, cells in input.rows {
+    cells.size == rows[row].size and every column, cell in cells {
+      if marks.has(rows[row][column]) {
+        cell.value is none
+      } else {
+        cell.value == rows[row][column]
+      }
+    }
+  }
+}
+
+// The text has the table's shape and its known values. An unknown cell has its original text if
+// that was a mark, and otherwise `blanked`.
+pub spec fn is_written_as(
+  output: Table,
+  saved: [List<Text>],
+  original: [List<Text>],
+  marks: [Text],
+  blanked: Str,
+) -> Bool {
+  saved.size == output.rows.size and original.size == saved.size and every row, texts in saved {
+    texts.size == output.rows[row].size
+      and original[row].size == texts.size
+      and every column, text in texts {
+        match output.rows[row][column].value {
+          some(value) => text == value
+          none if marks.has(original[row][column]) => text == original[row][column]
+          none => text == blanked
+        }
+      }
+  }
+}

@@ -1,6 +1,8 @@
 // What a caller hands in: a table whose cells each have a trust, and the dependencies to obey.
 
-import ./promises { is_locked_at, locks_differ, position, share_lock, value_at }
+import ./promises {
+  is_locked_at, is_read_from, is_written_as, locks_differ, position, share_lock, value_at,
+}
 
 // A weight is what it costs to change a cell. A locked cell is never changed.
 pub type Trust = weight(u32) | locked
@@ -50,6 +52,12 @@ pub fn Table.from_text(
   unknown: Str? = none,
   marks: [Text] = [],
 ) -> Table {
+  claim result.columns == columns
+  claim is_read_from(result, rows, if unknown is some(mark) { marks + [mark] } else { marks })
+  claim every cells in result.rows {
+    every cell in cells { cell.trust == :weight(1) }
+  }
+
   Table {
     columns: copy columns,
     rows: rows.map(row => row.map(text => {
@@ -72,6 +80,7 @@ pub fn Table.to_text(
 ) -> List<List<Text>> {
   require original.size == @rows.size
   require every row, texts in original { texts.size == @rows[row].size }
+  claim is_written_as(self, result, original, marks, blanked)
 
   List.filled_by(original.size, row => List.filled_by(original[row].size, column => {
     text = original[row][column]
