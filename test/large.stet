@@ -215,6 +215,27 @@ fn blank_orders(height: Size) {
   }
 }
 
+// Orders in which one cell in fifty is blank, under any of four marks, and nothing else is wrong.
+fn marked_orders(height: Size) {
+  var rng = random.new(4)
+  marks: List<Text> = ["", "N/A", "NULL", "-"]
+  clean = clean_orders(edit rng, height)
+  rows = clean.rows.map(cells => cells.map(each => {
+    if rng.below(50) == 0 { marks[rng.below(marks.size)] } else { each.value else panic("known") }
+  }))
+
+  start = Clock.monotonic()
+  input = Table.from_text(clean.columns, rows, marks: marks)
+  Console.print("marked orders: read in {Clock.monotonic() - start}")
+  found = timed("marked orders", input, order_dependencies())
+  if not found.changes.is_empty() { panic("a blank isn't an error") }
+
+  middle = Clock.monotonic()
+  saved = found.repaired.to_text(rows, marks, blanked: "?")
+  Console.print("marked orders: written in {Clock.monotonic() - middle}")
+  if saved != rows { panic("the text should come back as it was") }
+}
+
 // A name passes from row to row, by phone and by email in turn. Each fill adds a row to that name's
 // group, where every county waits in vain. As many rows again have proposals that clash together,
 // in every round.
@@ -271,5 +292,6 @@ fn main() {
   check_growth(height / 200, rows => noise("wide noise", rows, 30))
   many_keys(500)
   check_growth(max(height, 1_000_000), blank_orders)
+  check_growth(height, marked_orders)
   check_growth(max(height, 100_000), waiting_fills)
 }
