@@ -6,10 +6,11 @@ import rowmend { Dependency, Table }
 import unicode
 
 const orders: Str = embed "orders.csv"
+const marks: List<Text> = ["", "N/A", "-"]
 
 fn main() {
   lines = csv.rows(orders, ',')
-  var input = Table.from_text(lines[0], lines[1..], unknown: "")
+  var input = Table.from_text(lines[0], lines[1..], marks: marks)
 
   // People get a product's name right more often than its code, and someone has checked row 0.
   input.trust_column("product", :weight(2))
@@ -25,7 +26,7 @@ fn main() {
   found = rowmend.repair(input, dependencies)
   filling = rowmend.fill_unknowns(found.repaired, dependencies)
 
-  var rows = filling.filled.rows.map(cells => cells.map(cell => "{cell.value else "?"}"))
+  var rows = filling.filled.to_text(lines[1..], marks, blanked: "?")
   rows.insert(0, input.columns)
   Console.print(unicode.format_table(rows, []))
   for change in found.changes { Console.print("{change}") }

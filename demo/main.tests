@@ -8,6 +8,7 @@ test "the demo corrects, moves and flags rows, and then fills a blank and lists 
   expect printed.contains("\n?     Redcliff  South   N-2   nut\n")
   expect printed.contains(`row 2, town: "Ashbey" -> "Ashby"`)
   expect printed.contains("\n4101  Ashby     North   S-4   screw\n")
+  expect printed.contains("\n6303  Elmstead  N/A     S-4   screw\n")
   expect printed.ends_with(
     [
       "(a tie)",

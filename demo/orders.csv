@@ -6,5 +6,5 @@ zip,town,county,code,product
 5202,Redcliff,South,B-7,nut
 5202,Redcliff,South,W-1,washer
 5202,Redcliff,East,W-1,wahser
-6303,Elmstead,,S-4,screw
+6303,Elmstead,N/A,S-4,screw
 4101,,North,S-4,screw
