@@ -7,14 +7,17 @@ Add it to a Stet project with `stet add PATH/TO/THIS/FOLDER local/rowmend`, and 
 import local/rowmend { Dependency, Table }
 
 fn main() {
-  var input = Table.from_text(["zip", "town", "county"], [
+  marks: List<Text> = ["", "N/A", "-"]
+  rows: List<List<Text>> = [
     ["4101", "Ashby", "North"],
     ["4101", "Ashby", "North"],
     ["4101", "Ashbey", "North"],
     ["4101", "Redcliff", "South"],
     ["4101", "", "North"],
-  ], unknown: "")
+    ["6303", "Elmstead", "N/A"],
+  ]
 
+  var input = Table.from_text(["zip", "town", "county"], rows, marks: marks)
   input.trust_row(0, :locked)
   input.rows[3][1].trust = :weight(5)
 
@@ -29,6 +32,8 @@ fn main() {
   filling = rowmend.fill_unknowns(found.repaired, dependencies)
   for fill in filling.fills { Console.print("{fill}") }
   for gap in filling.gaps { Console.print("{gap}") }
+
+  for row in filling.filled.to_text(rows, marks) { Console.print(row.join(",")) }
 }
 ```
 ```text
@@ -36,11 +41,18 @@ row 2, town: "Ashbey" -> "Ashby", since zip "4101" has town "Ashby" in row 0 and
 row 3, zip: "4101" -> unknown, since zip "4101" has town "Ashby" in row 0 and 1 other, unlike this row
 row 4, town: unknown -> "Ashby", since zip "4101" has town "Ashby" in row 0 and 2 others
 row 3, zip: still unknown, since nothing offers a value
+row 5, county: still unknown, since nothing offers a value
+4101,Ashby,North
+4101,Ashby,North
+4101,Ashby,North
+,Redcliff,South
+4101,Ashby,North
+6303,Elmstead,N/A
 ```
 demo/main.stet does the same for a CSV file.
 
 ## What you give it
-- **Cells** hold text, which is compared exactly, or `none` for unknown. `Table.from_text(columns, rows, unknown: "")` reads blanks as unknown. Rows are counted from 0.
+- **Cells** hold text, which is compared exactly, or `none` for unknown. Rows are counted from 0.
 - **Trust** is `:weight(n)`, which is what it costs to change the cell, or `:locked`. The default is `:weight(1)`. Set it on a cell, or with `trust_column` and `trust_row`. Those replace a lock too, so lock cells last. To make other rows follow a value, lock its key too, or its row may just be moved out of the group.
 - **Dependencies** may have several `from` columns, and may form chains and cycles.
 
@@ -52,6 +64,19 @@ demo/main.stet does the same for a CSV file.
 | `fill_unknowns(input, dependencies, enough_rows: 1)` | Returns the `filled` table, its `fills` and its `gaps`. Violations and conflicting locks don't stop it. The other calls fill nothing. |
 
 All four fail with `InvalidInput` for a repeated column name, a row of the wrong width or a dependency on a missing column. The repairs take an optional `Effort`, which trades time against cost. Raise its limits with care: with all of them lifted, a dozen rows can take ten seconds.
+
+## Reading and writing text
+`Table.from_text(columns, rows, marks: ["", "N/A"])` makes a cell unknown if its whole text is one of the marks. Case and spaces count, and column names are never marks. `unknown: "N/A"` names one mark, alone or beside those. With no marks, every text is a value, even an empty one.
+
+`table.to_text(original, marks, blanked: "")` returns a repaired or filled table as rows of text, in the same order, with no header and no quoting. Pass it the rows and all the marks that you read the table with, and don't reorder the table in between. It panics if `original` has another shape than the table.
+
+| A cell that is | Is written as |
+|-|-|
+| Known | Its value, exactly. |
+| Unknown, and was read as a mark | That same mark, so that saving doesn't touch it. |
+| Unknown, and had a value, as when a repair blanked it | `blanked`, which is empty text unless you choose another. |
+
+`blanked` needn't be one of your marks, but **name it as one when you read the saved text again,** or those cells will count as values.
 
 ## When locks conflict
 Take the columns where two rows have the same locked, known value, and add every column that a dependency determines from those so far. The rows conflict if they have different locked, known values in one of these columns, whatever their other cells hold. So under zip -> town and town -> county, one locked zip can't have two locked counties:
@@ -99,10 +124,10 @@ A million rows of six columns, under five dependencies and with 2% of the cells 
 
 Conflicts are found apart from the repair (core/conflicts.stet), by one pass over the table for each set of locked columns that leads to another. With two locked columns, that adds under a second to a million rows. Locks scattered over a chain of 50 columns make over a thousand passes, or 4 seconds for 50,000 rows. Where such sets outnumber the rows with locks, every two of those rows are compared instead, so the time grows as their square: 3,000 rows under 60 tangled dependencies take about 6 seconds.
 
-Filling judges a cell only when some dependency comes to offer it enough rows (core/agenda.stet), so a round doesn't read the whole table. A million rows of six columns with 2% of the cells blank take 3 to 5 seconds, and 100,000 rounds of one fill each take under a second. It holds two more copies of the table while it works.
+Filling judges a cell only when some dependency comes to offer it enough rows (core/agenda.stet), so a round doesn't read the whole table. A million rows of six columns with 2% of the cells blank take 3 to 5 seconds, and 100,000 rounds of one fill each take under a second. It holds two more copies of the table while it works. Reading such a table from text, or writing it, takes about 0.2 seconds.
 
 ## What's proved, and what's tested
-**Proved,** for every call that returns or fails, whatever its `Effort`. The claims are in rowmend.stet, and their terms in core/promises.stet. They're proved of the search itself, and not by checking its answer.
+**Proved,** for every call that returns or fails, whatever its `Effort`. The claims are in rowmend.stet, core/tables.stet and proved.stet, and their terms in core/promises.stet. They're proved of the search itself, and not by checking its answer.
 
 Of repairs, violations and conflicts:
 - No two rows with known values break a dependency in the repaired table, apart from locked rows that `repair_around_conflicts` lists.
@@ -124,6 +149,12 @@ Of filling:
 - The gaps name every cell that's still unknown in a column that a dependency names, and no other.
 - The call is refused exactly when the input is malformed.
 
+Of reading and writing:
+- `from_text` keeps the column names and the rows' shape. A cell is unknown exactly when its text is a mark, and otherwise has that text. Each has a weight of 1.
+- Rows that differ only in how their blanks are spelled are read as equal tables, however `marks` is ordered. So no other call can tell them apart.
+- `to_text` keeps the table's shape, and writes each cell as the table above says.
+- If you pass it the rows and marks that you read, the text of what `repair` returns differs from those rows only in unlocked cells that have a listed change. The text of that same input, filled, differs only in unlocked blanks that now have a value.
+
 **Where the proofs stop.** They don't say that a call returns, that a repair is cheap, that a cell is corrected where it could be, and not just blanked, or that a cell is filled where it could be. The search still has indexes and assumptions, such as "an old value that fits is put back", that are checked as it runs and would panic.
 
 **Only tested:**
@@ -133,5 +164,6 @@ Of filling:
 - Filling fills just the cells that its rules say, each once and in the right round, with the first dependency as evidence. The fills and gaps are in order, and each gap has the right reason. All that is compared with a slow version of the rules on 2,000 small tables (tests/rounds.tests).
 - Reordering the rows or the dependencies doesn't change what a cell is filled with, and filling again fills nothing. Both are tried on 6,000 small tables.
 - Hiding stays rare. Of about 18,600 repairs of three to five rows under zip -> town and town -> county, with weights of 1, 5 and 100, 11.5% hide a contradiction. None costs over twice the cheapest repair that hides nothing (tests/cost.tests).
-- The rest of `is_tie`, `kind()`, `cost()`, `Table.from_text`, which fault an `InvalidInput` names and the wording of messages, by examples.
+- The text saved after `repair_around_conflicts`, and after filling its result, is the original with just the listed changes and fills. That's tried on 500 small tables (tests/marks.tests).
+- The rest of `is_tie`, `kind()`, `cost()`, which fault an `InvalidInput` names and the wording of messages, by examples.
 - The cost is low. With one dependency it's the least possible. With several, finding the least is NP-hard, and **no bound is promised.** On about 2,400 small random tables with weights from 1 to 400, each repair is compared with the cheapest that leaves unconnected rows alone and hides no contradiction. One costs over twice as much, at 9 times (tests/cost.tests). In a run twenty times as long, 99.5% cost no more than that cheapest, and the worst cost 19 times as much. With weights further apart it can be worse still. In a large table, only the dearest rows get joint appeals, unless you raise `Effort.joint_tries`.
