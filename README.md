@@ -127,35 +127,36 @@ Conflicts are found apart from the repair (core/conflicts.stet), by one pass ove
 Filling judges a cell only when some dependency comes to offer it enough rows (core/agenda.stet), so a round doesn't read the whole table. A million rows of six columns with 2% of the cells blank take 3 to 5 seconds, and 100,000 rounds of one fill each take under a second. It holds two more copies of the table while it works. Reading such a table from text, or writing it, takes about 0.2 seconds.
 
 ## What's proved, and what's tested
-**Proved,** for every call that returns or fails, whatever its `Effort`. The claims are in rowmend.stet, core/tables.stet and proved.stet, and their terms in core/promises.stet. They're proved of the search itself, and not by checking its answer.
+**Proved,** for every call that returns or fails, whatever its `Effort`. The claims are in rowmend.stet, core/tables.stet and proved.stet, and their terms in core/promises.stet. A rule marked *checked* holds because every repair checks it, and would panic sooner than break it.
 
 Of repairs, violations and conflicts:
 - No two rows with known values break a dependency in the repaired table, apart from locked rows that `repair_around_conflicts` lists.
 - No locked cell changes. `trust_row` and `trust_column` set the trust of just the cells that they name.
 - Every known value in the repaired table is in the same column of the input, and the table keeps its shape and its trust.
-- A row that isn't connected to a violation, as NOTES.md defines that, comes back as it was.
-- `changes` has one entry for each cell that differs and no other, with its old value, its new one and its weight, in order of row and column. So an unknown cell stays unknown.
-- Each change's evidence is true of the repaired table: the witness has that key and value, and `support` is the exact count. A replacement is that value, and has some support.
-- No change is needless: with that one old value back, its row and the witness would break the dependency.
+- A row that isn't connected to a violation comes back as it was. Rows are connected if a dependency compares them, directly or through other rows (NOTES.md).
+- `changes` has one entry for each cell that differs and no other, with its old value, its new one and its weight, in order of row and column.
+- An unknown cell stays unknown (*checked*).
+- Each change's evidence is true of the repaired table: the witness has that key and value. `support` is the exact number of rows that have both, and had that value in the input too. A replacement is that value, with a support of at least 1. A blanked cell's support may be 0.
+- No change is needless: with that one old value back, its row and the witness would break the dependency (*checked*, for a blanked cell).
 - `find_violations` lists together any two rows that break a dependency, and each row that it lists has the key and the value that it says.
-- Two rows are on different sides of a listed conflict exactly when they conflict, by the rule above. Each row that is listed has that key and value, locked, and the conflict's dependency follows from the declared ones. Locked rows that break a declared dependency are listed under it.
+- Two rows are on different sides of a listed conflict exactly when they conflict, as "When locks conflict" defines that. Each row that is listed has that key and value, locked, and the conflict's dependency follows from the declared ones. Locked rows that break a declared dependency are listed under it.
 - A call is refused exactly when the input is malformed, or for `repair`, when two rows conflict.
 
 Of filling:
 - Only unlocked, unknown cells change, and the table keeps its shape and its trust.
 - Two rows break a dependency in the filled table only if they did in the input.
 - The filled table is the input with the listed fills written in.
-- Each fill's evidence is true of the input with just the earlier rounds' fills: the cell is unknown, its row has the key of a declared dependency, the witness is the earliest row with that key and value, and `support` is the exact count, and at least `enough_rows`.
+- Each fill's evidence is true of the table as its round began: the cell is unknown, its row has the key of a declared dependency, the witness is the earliest row with that key and value, and `support` is the exact count, and at least `enough_rows`.
 - The gaps name every cell that's still unknown in a column that a dependency names, and no other.
 - The call is refused exactly when the input is malformed.
 
 Of reading and writing:
 - `from_text` keeps the column names and the rows' shape. A cell is unknown exactly when its text is a mark, and otherwise has that text. Each has a weight of 1.
-- Rows that differ only in how their blanks are spelled are read as equal tables, however `marks` is ordered. So no other call can tell them apart.
-- `to_text` keeps the table's shape, and writes each cell as the table above says.
+- Rows that differ only in how their blanks are spelled are read as equal tables, however `marks` is ordered. So they get the same changes, fills and gaps.
+- `to_text` keeps the table's shape, and writes each cell as "Reading and writing text" says.
 - If you pass it the rows and marks that you read, the text of what `repair` returns differs from those rows only in unlocked cells that have a listed change. The text of that same input, filled, differs only in unlocked blanks that now have a value.
 
-**Where the proofs stop.** They don't say that a call returns, that a repair is cheap, that a cell is corrected where it could be, and not just blanked, or that a cell is filled where it could be. The search still has indexes and assumptions, such as "an old value that fits is put back", that are checked as it runs and would panic.
+**Where the proofs stop.** They don't say that a call finishes without a panic, that a repair is cheap, that a cell is corrected where it could be, and not just blanked, or that a cell is filled where it could be. The rules about dependencies are about the table that you get back. They carry over to the saved text only if you read it again with `blanked` among your marks.
 
 **Only tested:**
 - A repair or a filling finishes, without a panic. That's tried on thousands of small tables, on 1,000 of many shapes with up to 2,000 rows and 13 columns, on a million tiny ones (test/shapes.stet), and on a few large ones, whose time has to keep roughly in proportion to their rows (test/large.stet).
@@ -166,4 +167,6 @@ Of reading and writing:
 - Hiding stays rare. Of about 18,600 repairs of three to five rows under zip -> town and town -> county, with weights of 1, 5 and 100, 11.5% hide a contradiction. None costs over twice the cheapest repair that hides nothing (tests/cost.tests).
 - The text saved after `repair_around_conflicts`, and after filling its result, is the original with just the listed changes and fills. That's tried on 500 small tables (tests/marks.tests).
 - The rest of `is_tie`, `kind()`, `cost()`, which fault an `InvalidInput` names and the wording of messages, by examples.
-- The cost is low. With one dependency it's the least possible. With several, finding the least is NP-hard, and **no bound is promised.** On about 2,400 small random tables with weights from 1 to 400, each repair is compared with the cheapest that leaves unconnected rows alone and hides no contradiction. One costs over twice as much, at 9 times (tests/cost.tests). In a run twenty times as long, 99.5% cost no more than that cheapest, and the worst cost 19 times as much. With weights further apart it can be worse still. In a large table, only the dearest rows get joint appeals, unless you raise `Effort.joint_tries`.
+- The cost is low on small tables. With one dependency it's the least possible. With several, finding the least is NP-hard, and **no bound is promised.** On about 2,400 small random tables with weights from 1 to 400, each repair is compared with the cheapest that leaves unconnected rows alone and hides no contradiction. One costs over twice as much, at 9 times (tests/cost.tests). In a run twenty times as long, 99.5% cost no more than that cheapest, and the worst cost 19 times as much. With weights further apart it can be worse still.
+
+**A large table can get a much dearer repair,** which blanks trusted cells where correcting cheap ones would do. The search tries changing several groups together only for the dearest rows (`Effort.joint_tries`), and only for groups of up to 200 rows (`Effort.joint_group_size`). REVIEWS.md has 501 rows whose repair costs over 150 times the cheapest. Raising the limits in `Effort` can help.
