@@ -74,6 +74,25 @@ test "one locked row outweighs any number of others" {
   expect found.changes.map(change => change.after) == [some("Rye"), some("Rye")]
 }
 
+test "a weight for a column or a row leaves its locks, and one for a cell unlocks it" {
+  dependencies = declare("zip > town")
+  var input = sample("zip town", ["1 Ayr", "1 Ayrr", "1 Ayrr"])
+  input.trust_row(0, :locked)
+  input.trust_column("zip", :weight(5))
+  input.trust_column("town", :weight(2))
+  found = repair(input, dependencies)
+  expect found.repaired == sample("zip town", ["1! Ayr!", "1*5 Ayr*2", "1*5 Ayr*2"])
+  expect found.cost() == 4
+
+  input.trust_row(0, :weight(3))
+  expect repair(input, dependencies) == found
+
+  input.rows[0][1].trust = :weight(1)
+  unlocked = repair(input, dependencies)
+  expect unlocked.repaired == sample("zip town", ["1! Ayrr", "1*5 Ayrr*2", "1*5 Ayrr*2"])
+  expect unlocked.cost() == 1
+}
+
 test "locked values can differ if a row can leave the group" {
   expect repair_towns(["1! Ayr! N", "1 Rye! N"]).changes.map(change => change.kind())
     == [:moved_out]
