@@ -71,6 +71,15 @@ pub spec fn keeps_locked_cells(input: Table, output: Table) -> Bool {
     }
 }
 
+// Every cell that was locked still is.
+pub spec fn unlocks_nothing(before: Table, after: Table) -> Bool {
+  after.rows.size == before.rows.size and every row, cells in before.rows {
+    every column, cell in cells {
+      cell.trust is not :locked or is_locked_at(after.rows[row], column)
+    }
+  }
+}
+
 pub spec fn column_has(input: Table, column: Int, value: Text?) -> Bool {
   any source in input.rows { value_at(source, column) == value }
 }

@@ -1,7 +1,8 @@
 // What a caller hands in: a table whose cells each have a trust, and the dependencies to obey.
 
 import ./promises {
-  is_locked_at, is_read_from, is_written_as, locks_differ, position, share_lock, value_at,
+  is_locked_at, is_read_from, is_written_as, locks_differ, position, share_lock, unlocks_nothing,
+  value_at,
 }
 
 // A weight is what it costs to change a cell. A locked cell is never changed.
@@ -92,6 +93,7 @@ pub fn Table.to_text(
 pub fn Table.trust_column(edit self, name: Str, trust: Trust) fails InvalidInput {
   claim succeeds == (promises.is_well_formed(old self, []) and (old @columns).has(name))
   claim if fails { self == old self }
+  claim unlocks_nothing(old self, self)
   claim if succeeds {
     has_new_trust(old self, self, trust, row: none, column: position(@columns, name))
   }
@@ -104,12 +106,13 @@ pub fn Table.trust_column(edit self, name: Str, trust: Trust) fails InvalidInput
 // Gives every cell of a row the same trust. The row has to exist.
 pub fn Table.trust_row(edit self, row: Size, trust: Trust) {
   require row < @rows.size
+  claim unlocks_nothing(old self, self)
   claim has_new_trust(old self, self, trust, row, column: none)
 
   @rows[row] = @rows[row].map(cell => Cell { value: cell.value, trust })
 }
 
-// The cells of this row or column have the trust, and nothing else has changed.
+// The unlocked cells of this row or column have the trust, and nothing else has changed.
 pub spec fn has_new_trust(
   before: Table,
   after: Table,
@@ -121,9 +124,9 @@ pub spec fn has_new_trust(
     and after.rows.size == before.rows.size
     and every down, cells in after.rows {
       cells.size == before.rows[down].size and every across, cell in cells {
-        cell.value == before.rows[down][across].value
-          and cell.trust
-            == if row == down or column == across { trust } else { before.rows[down][across].trust }
+        was = before.rows[down][across]
+        is_set = (row == down or column == across) and was.trust is not :locked
+        cell.value == was.value and cell.trust == if is_set { trust } else { was.trust }
       }
     }
 }
