@@ -53,7 +53,7 @@ demo/main.stet does the same for a CSV file.
 
 ## What you give it
 - **Cells** hold text, which is compared exactly, or `none` for unknown. Rows are counted from 0.
-- **Trust** is `:weight(n)`, which is what it costs to change the cell, or `:locked`. The default is `:weight(1)`. Set it on a cell, or with `trust_column` and `trust_row`. Those replace a lock too, so lock cells last. To make other rows follow a value, lock its key too, or its row may just be moved out of the group.
+- **Trust** is `:weight(n)`, which is what it costs to change the cell, or `:locked`. The default is `:weight(1)`. Set it on a cell, or with `trust_column` and `trust_row`. Those two leave a locked cell locked. To unlock one, set its own `trust`. To make other rows follow a value, lock its key too, or its row may just be moved out of the group.
 - **Dependencies** may have several `from` columns, and may form chains and cycles.
 
 | Call | What it does |
@@ -131,7 +131,7 @@ Filling judges a cell only when some dependency comes to offer it enough rows (c
 
 Of repairs, violations and conflicts:
 - No two rows with known values break a dependency in the repaired table, apart from locked rows that `repair_around_conflicts` lists.
-- No locked cell changes. `trust_row` and `trust_column` set the trust of just the cells that they name.
+- No locked cell changes. `trust_row` and `trust_column` never unlock a cell, and set the trust of just the unlocked cells that they name.
 - Every known value in the repaired table is in the same column of the input, and the table keeps its shape and its trust.
 - A row that isn't connected to a violation comes back as it was. Rows are connected if a dependency compares them, directly or through other rows (NOTES.md).
 - `changes` has one entry for each cell that differs and no other, with its old value, its new one and its weight, in order of row and column.

@@ -89,7 +89,7 @@ pub fn Table.to_text(
   }))
 }
 
-// Gives every cell of a column the same trust.
+// Gives every cell of a column the same trust, except that a locked cell stays locked.
 pub fn Table.trust_column(edit self, name: Str, trust: Trust) fails InvalidInput {
   claim succeeds == (promises.is_well_formed(old self, []) and (old @columns).has(name))
   claim if fails { self == old self }
@@ -100,16 +100,22 @@ pub fn Table.trust_column(edit self, name: Str, trust: Trust) fails InvalidInput
 
   @check_shape()
   column = @column_named(name)
-  for edit row in @rows { row[column].trust = trust }
+  for edit row in @rows { row[column].trust = row[column].trust_after(trust) }
 }
 
-// Gives every cell of a row the same trust. The row has to exist.
+// Gives every cell of a row the same trust, except that a locked cell stays locked. The row has to
+// exist.
 pub fn Table.trust_row(edit self, row: Size, trust: Trust) {
   require row < @rows.size
   claim unlocks_nothing(old self, self)
   claim has_new_trust(old self, self, trust, row, column: none)
 
-  @rows[row] = @rows[row].map(cell => Cell { value: cell.value, trust })
+  @rows[row] = @rows[row].map(cell => Cell { value: cell.value, trust: cell.trust_after(trust) })
+}
+
+// The cell's trust, once its whole row or column has been given this one.
+fn Cell.trust_after(self, trust: Trust) -> Trust {
+  if @trust is :locked { :locked } else { trust }
 }
 
 // The unlocked cells of this row or column have the trust, and nothing else has changed.
