@@ -2,7 +2,7 @@
 // here calls the package's code.
 
 import random
-import rowmend { Cell, Dependency, Table, Trust }
+import rowmend { Cell, Dependency, Effort, Table, Trust }
 
 pub fn column_of(input: Table, name: Str) -> Size {
   input.columns.find_where(column => column == name) else panic("the column exists")
@@ -130,4 +130,16 @@ pub fn random_case(seed: u64, max_rows: Size, max_columns: Size) -> Case {
   })
 
   Case { input: Table { columns, rows }, dependencies }
+}
+
+// Limits that can stop the search at any stage, even on a small table.
+pub fn small_effort(edit rng: random.Rng) -> Effort {
+  Effort {
+    tries_per_row: rng.below(12),
+    rounds: rng.below(4),
+    rivals_per_group: rng.below(4),
+    appeal_tries_per_row: rng.below(100),
+    joint_tries: rng.below(200),
+    joint_group_size: rng.below(8),
+  }
 }
