@@ -12,7 +12,8 @@ import ./plans { Objection, Plan, Score }
 import ./soundness { are_sound_verdicts, is_sound_plan }
 import ./vote { Verdict }
 
-// How hard to look for a cheap repair. The dependencies hold in the result whatever this says.
+// How hard to look for a cheap repair. The dependencies hold in the result whatever this says. Sets
+// of dependencies that share no column are searched apart, and each gets these limits in full.
 pub data Effort {
   // How many sets of cells to compare for one row, before settling for a greedy choice.
   tries_per_row: Size = 200,
@@ -30,13 +31,14 @@ pub data Effort {
   joint_group_size: Size = 200,
 }
 
-pub type Settlement {
+type Settlement {
   grid: read Grid,
+  family: [Size],
   effort: Effort,
   // One for each group.
-  pub readonly verdicts: List<Verdict>,
+  verdicts: List<Verdict>,
   // One for each row. Each is always the plan that the current verdicts lead to.
-  pub readonly plans: List<Plan>,
+  plans: List<Plan>,
   // For a group, the rows outside it whose plans have ever read its verdict.
   visitors: Map<Size, Set<Size>> = Map(),
   // For each row, how many sets of cells its appeals have tried.
@@ -54,18 +56,26 @@ spec fn Settlement.is_sound_but_for(self, stale: [Size]) -> Bool {
   are_sound_verdicts(@grid, @verdicts)
     and @plans.size == @grid.height
     and every row, plan in @plans {
-      stale.has(row) or is_sound_plan(@grid, @verdicts, row, plan.freed)
+      stale.has(row) or is_sound_plan(@grid, @family, @verdicts, row, plan.freed)
     }
 }
 
-pub fn settle(grid: Grid, effort: Effort) -> Settlement {
-  claim are_sound_verdicts(grid, result.verdicts) and result.plans.size == grid.height
-  claim every row, plan in result.plans { is_sound_plan(grid, result.verdicts, row, plan.freed) }
+// Improves the verdicts of one family's groups, and returns each row's plan for following them.
+pub fn settle(
+  grid: Grid,
+  family: [Size],
+  edit verdicts: List<Verdict>,
+  effort: Effort,
+) -> List<Plan> {
+  proved require are_sound_verdicts(grid, verdicts)
+  claim are_sound_verdicts(grid, verdicts) and result.size == grid.height
+  claim every row, plan in result { is_sound_plan(grid, family, verdicts, row, plan.freed) }
 
   var settlement = Settlement {
     grid,
+    family,
     effort,
-    verdicts: vote.verdicts_for(grid),
+    verdicts: replace(edit verdicts, []),
     plans: List.filled(grid.height, Plan {}),
     tries: List.filled(grid.height, 0),
   }
@@ -73,7 +83,7 @@ pub fn settle(grid: Grid, effort: Effort) -> Settlement {
   for row in 0..grid.height {
     invariant settlement.plans.size == grid.height
     invariant every done in 0..row {
-      is_sound_plan(grid, settlement.verdicts, done, settlement.plans[done].freed)
+      is_sound_plan(grid, family, settlement.verdicts, done, settlement.plans[done].freed)
     }
 
     settlement.adopt(row, settlement.plan_for(row))
@@ -86,11 +96,12 @@ pub fn settle(grid: Grid, effort: Effort) -> Settlement {
     for group in replace(edit settlement.due, Set()) { settlement.hear(group) }
   }
 
-  settlement
+  verdicts = take settlement.verdicts
+  take settlement.plans
 }
 
 fn Settlement.plan_for(self, row: Size) -> Plan {
-  plans.plan_row(@grid, @verdicts, row, @effort.tries_per_row)
+  plans.plan_row(@grid, @family, @verdicts, row, @effort.tries_per_row)
 }
 
 fn Settlement.adopt(edit self, row: Size, take plan: Plan) {
@@ -103,7 +114,7 @@ fn Settlement.adopt(edit self, row: Size, take plan: Plan) {
     @due.add(group)
   }
 
-  for rule in 0..@grid.rules.size {
+  for rule in @family {
     if @grid.group_of(row, rule) is some(group) { @due.add(group) }
   }
 
@@ -182,7 +193,7 @@ fn Settlement.appeal(edit self, group: Size, rival: Value?, rows: [Size]) -> Boo
   for at, row in rows {
     invariant new_plans.size == at
     invariant every done, each in new_plans {
-      is_sound_plan(@grid, @verdicts, rows[done], each.freed)
+      is_sound_plan(@grid, @family, @verdicts, rows[done], each.freed)
     }
 
     plan = @plan_for(row)
@@ -197,7 +208,10 @@ fn Settlement.appeal(edit self, group: Size, rival: Value?, rows: [Size]) -> Boo
   }
 
   spec planned = new_plans
-  prove every at, each in planned { is_sound_plan(@grid, @verdicts, rows[at], each.freed) }
+  prove every at, each in planned {
+    is_sound_plan(@grid, @family, @verdicts, rows[at], each.freed)
+  }
+
   for at, plan in take new_plans {
     invariant @is_sound_but_for(rows[at..])
 

@@ -104,14 +104,16 @@ spec fn is_up_to_date(ledger: Ledger, grid: Grid, rule: Rule, rows: [List<Value?
     and every row, values in rows { is_entry(ledger.entries[row], grid, rule, row, values) }
 }
 
-// Without the freed cells, no two rows disagree unless both are locked.
 pub spec fn clears_clashes(grid: Grid, freed: [Place]) -> Bool {
-  every rule in grid.rules {
-    every a, one in grid.values.rows {
-      every b, other in grid.values.rows {
-        if disagree(rule, one, other) {
-          rule.locks(grid.input.rows[a]) or touches(freed, rule, a) or touches(freed, rule, b)
-        }
+  every rule in grid.rules { clears_rule(grid, rule, freed) }
+}
+
+// Without the freed cells, no two rows disagree unless both are locked.
+pub spec fn clears_rule(grid: Grid, rule: Rule, freed: [Place]) -> Bool {
+  every a, one in grid.values.rows {
+    every b, other in grid.values.rows {
+      if disagree(rule, one, other) {
+        rule.locks(grid.input.rows[a]) or touches(freed, rule, a) or touches(freed, rule, b)
       }
     }
   }

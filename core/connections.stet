@@ -12,16 +12,29 @@ pub spec fn Grid.is_connected_group(self, group: Size) -> Bool {
   group < @groups.size and every member in @groups[group].members { @is_connected(member) }
 }
 
-// For each row, whether a chain of shared groups leads from it to a group that disagrees.
-pub fn Grid.connected_rows(self) -> List<Bool> {
-  claim every row, is_marked in result {
-    if is_marked { @is_connected(row) }
-  }
+// For each group, whether a chain of shared rows leads from it to a group that disagrees. A chain
+// stays in one family, so that a violation has no bearing on the search in another.
+pub fn Grid.connected_groups(self) -> List<Bool> {
+  claim @are_connected(result)
 
-  var is_marked = List.filled(@height, false), is_reached = List.filled(@groups.size, false)
-  var waiting = List<Size>()
-  for id, group in @groups {
-    if @common_value(group, group.members) is none {
+  var is_reached = List.filled(@groups.size, false)
+  for family in @families { @mark_connected(family, edit is_reached) }
+  is_reached
+}
+
+pub spec fn Grid.are_connected(self, is_reached: [Bool]) -> Bool {
+  every id, is_marked in is_reached {
+    if is_marked { @is_connected_group(id) }
+  }
+}
+
+fn Grid.mark_connected(self, family: [Size], edit is_reached: List<Bool>) {
+  proved require @are_connected(is_reached)
+  claim @are_connected(is_reached)
+
+  var is_seen = List.filled(@height, false), waiting = List<Size>()
+  for id in @groups_under(family) {
+    if @common_value(@groups[id], @groups[id].members) is none {
       proof disagreement_connects(self, id)
       is_reached[id] = true
       waiting.push(id)
@@ -32,16 +45,14 @@ pub fn Grid.connected_rows(self) -> List<Bool> {
     invariant every each in waiting { @is_connected_group(each) }
 
     for member in @groups[id].members {
-      if replace(edit is_marked[member], true) { continue }
-      for rule in 0..@rules.size {
+      if replace(edit is_seen[member], true) { continue }
+      for rule in family {
         next = @group_of(member, rule) else continue
         proof member_connects(self, next, member)
         if not replace(edit is_reached[next], true) { waiting.push(next) }
       }
     }
   }
-
-  is_marked
 }
 
 // Two members of a group are linked, and break its dependency if their numbers differ.
@@ -65,7 +76,7 @@ proof fn members_are_linked(grid: Grid, id: Size, a: Size, b: Size) {
   }
 }
 
-pub proof fn member_connects(grid: Grid, id: Size, member: Size) {
+proof fn member_connects(grid: Grid, id: Size, member: Size) {
   require id < grid.groups.size and grid.groups[id].members.has(member)
   require grid.is_connected(member)
   claim grid.is_connected_group(id)

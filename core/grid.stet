@@ -2,6 +2,7 @@
 
 part connections, grouping, numbering
 
+import ./families { Family, families_of, is_in_a_family }
 import ./promises { Links, are_linked, breaks, is_locked_at, is_within, value_at }
 import ./sheet { Sheet }
 import ./tables { Cell, Dependency, Rule, Table, Trust }
@@ -11,6 +12,7 @@ pub type Grid {
   pub readonly height: Size,
   pub readonly width: Size,
   pub readonly rules: List<Rule>,
+  pub readonly families: List<Family>,
   // The caller's dependencies, of which the rules may leave some out.
   pub readonly dependencies: ProofOnly<List<Dependency>>,
   pub readonly groups: List<Group>,
@@ -26,6 +28,7 @@ pub type Grid {
   claim every rule in @rules {
     rule.is_resolved_in(@input.columns) and @dependencies.has(rule.declared)
   }
+  claim every index in 0..@rules.size { is_in_a_family(@families, index) }
   claim @groupings.size == @rules.size
   claim every index, grouping in @groupings {
     is_grouped(@input, @values.rows, @groups, index, @rules[index], grouping.by_row)
@@ -57,6 +60,7 @@ pub fn Grid.new(input: Table, all_rules: [Rule]) -> Grid {
     input: proof_only(input),
     height: input.rows.size,
     width: input.columns.size,
+    families: families_of(rules),
     rules,
     dependencies: proof_only(all_rules.map(rule => rule.declared)),
     groups,
@@ -144,6 +148,10 @@ pub fn Grid.group_of(self, row: Size, rule: Size) -> Size? {
 
 pub fn Grid.group_with_key(self, rule: Size, key: List<Value>) -> Size? {
   @groupings[rule].by_key.get(key)
+}
+
+pub fn Grid.groups_under(self, rules: [Size]) -> List<Size> {
+  rules.flat_map(rule => @groupings[rule].by_key.values())
 }
 
 // A member's value in the column that its group has to agree on.

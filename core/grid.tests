@@ -24,7 +24,15 @@ test "losing costs the cheapest cell that isn't locked" {
 test "a violation is connected to rows through any chain of groups" {
   rows: List<Text> = ["1 Ayr N", "1 Rye S", "2 Rye S", "2 Rye S", "3 Ely S", "3 Ely S"]
   grid = sample_grid("zip town county", rows, "zip > town, town > county")
-  expect grid.connected_rows() == [true, true, true, true, false, false]
+
+  // The groups are those of the three zips, and then of Ayr, Rye and Ely.
+  expect grid.connected_groups() == [true, true, false, true, true, false]
+}
+
+test "rules that share no column are in different families, and a violation stays in its own" {
+  grid = sample_grid("a b c d e", ["1 1 1 1 1", "1 2 1 1 1"], "a > b, c > d, e > b, a c > c")
+  expect grid.families == [[0, 2], [1]]
+  expect grid.connected_groups() == [true, false, true]
 }
 
 fn hidden_cost(rows: [Text], next: Str) -> Int? {

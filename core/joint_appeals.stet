@@ -39,13 +39,13 @@ fn Settlement.appeal_jointly(edit self, joint: Joint, groups_left: Size) -> Bool
   proved require @is_sound()
   claim @is_sound()
   claim every id, verdict in @verdicts { verdict.is_final == (old @verdicts)[id].is_final }
-  claim identical(@grid, old @grid)
+  claim identical(@grid, old @grid) and @family == old @family
   decreases groups_left
 
   if groups_left == 0 { return false }
 
   for objection in Set.of(joint.rows.keys().flat_map(row => @plans[row].objections)) {
-    invariant @is_sound() and identical(@grid, old @grid)
+    invariant @is_sound() and identical(@grid, old @grid) and @family == old @family
     invariant every id, verdict in @verdicts { verdict.is_final == (old @verdicts)[id].is_final }
 
     Objection { group, wanted } = objection

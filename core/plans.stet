@@ -1,4 +1,4 @@
-// Finds the cheapest set of cells that one row has to give up to follow the groups' verdicts.
+// Finds the cheapest set of cells that one row has to give up to follow one family's verdicts.
 //
 // A cell that is given up takes the value that a verdict dictates, if one does. That can put the
 // row in another group, whose verdict it then has to follow too. So a plan pays for its knock-on
@@ -41,28 +41,40 @@ pub data Plan {
 }
 
 // After `max_tries` sets of cells, the search stops looking for the best plan and takes a good one.
-pub fn plan_row(grid: Grid, verdicts: [Verdict], row: Size, max_tries: Size) -> Plan {
-  claim is_sound_plan(grid, verdicts, row, result.freed)
+pub fn plan_row(
+  grid: Grid,
+  family: [Size],
+  verdicts: [Verdict],
+  row: Size,
+  max_tries: Size,
+) -> Plan {
+  claim is_sound_plan(grid, family, verdicts, row, result.freed)
 
-  if follows_verdicts(grid, verdicts, row) { return Plan {} }
+  if follows_verdicts(grid, family, verdicts, row) { return Plan {} }
 
-  var search = Search { grid, verdicts, row }
+  var search = Search { grid, family, verdicts, row }
   search.run(max_tries)
   take search.plan
 }
 
-fn follows_verdicts(grid: Grid, verdicts: [Verdict], row: Size) -> Bool {
-  claim result == agrees_with_all(grid, verdicts, row)
+fn follows_verdicts(grid: Grid, family: [Size], verdicts: [Verdict], row: Size) -> Bool {
+  claim result == agrees_with_all(grid, family, verdicts, row)
 
-  for index, rule in grid.rules {
+  for index in family {
     group = grid.group_of(row, index) else continue
-    if verdicts[group].value != grid.row(row)[rule.to] { return false }
+    if verdicts[group].value != grid.row(row)[grid.rules[index].to] { return false }
   }
 
   true
 }
 
-type Search { grid: read Grid, verdicts: [Verdict], row: Size, plan: Plan = Plan {} }
+type Search {
+  grid: read Grid,
+  family: [Size],
+  verdicts: [Verdict],
+  row: Size,
+  plan: Plan = Plan {},
+}
 
 // A set of cells to give up.
 type Attempt { cost: Int = 0, freed: List<Size> = [] }
@@ -75,7 +87,7 @@ type Culprit { column: Size, weight: Int }
 type Outcome = fits(Score) | clashes(List<Culprit>)
 
 spec fn Search.is_finished(self) -> Bool {
-  is_enough(@grid, @verdicts, @row, @plan.freed) and may_free(@grid, @row, @plan.freed)
+  is_enough(@grid, @family, @verdicts, @row, @plan.freed) and may_free(@grid, @row, @plan.freed)
 }
 
 fn Attempt.freeing(take self, culprit: Culprit) -> Attempt {
@@ -166,7 +178,7 @@ spec fn Draft.keeps_the_rest(self, grid: Grid, row: Size, freed: [Size]) -> Bool
 fn Search.follow(edit self, attempt: Attempt) -> Outcome {
   claim @plan.freed == old @plan.freed
   claim match result {
-    :fits(_) => is_enough(@grid, @verdicts, @row, attempt.freed)
+    :fits(_) => is_enough(@grid, @family, @verdicts, @row, attempt.freed)
     :clashes(found) => every culprit in found { @grid.may_change(@row, culprit.column) }
   }
 
@@ -181,13 +193,16 @@ fn Search.follow(edit self, attempt: Attempt) -> Outcome {
   var has_news = true
   while has_news {
     invariant draft.keeps_the_rest(@grid, @row, attempt.freed)
-    invariant has_news or is_enough(@grid, @verdicts, @row, attempt.freed)
+    invariant has_news or is_enough(@grid, @family, @verdicts, @row, attempt.freed)
 
     has_news = false
-    for index, rule in @grid.rules {
+    for at, index in @family {
       invariant draft.keeps_the_rest(@grid, @row, attempt.freed)
-      invariant every done in 0..index { gives_way(@grid, @verdicts, @row, attempt.freed, done) }
+      invariant every done in @family[..at] {
+        gives_way(@grid, @verdicts, @row, attempt.freed, done)
+      }
 
+      rule = @grid.rules[index]
       group = @group_for(index, attempt, draft) else continue
       if draft.values[rule.to] is some(value) {
         if @verdicts[group].value == value { continue }

@@ -4,7 +4,7 @@ import ./samples { sample_grid }
 fn plan_for(row: Str, dependencies: Str, max_tries: Size = 100) -> Plan {
   others = List<Text>.filled(3, "1*9 Ayr*9 N*9") + List<Text>.filled(3, "2*9 Rye*9 S*9")
   grid = sample_grid("zip town county", others + [row], dependencies)
-  plan_row(grid, vote.verdicts_for(grid), others.size, max_tries)
+  plan_row(grid, grid.families[0], vote.verdicts_for(grid), others.size, max_tries)
 }
 
 const chain = "zip > town, town > county"

@@ -1,7 +1,7 @@
 // Runs the stages of a repair, and turns their numbers back into text.
 
-import ./appeals { Effort, Settlement }
-import ./board { Board, Place, clears_clashes, disagree, is_among, touches }
+import ./appeals { Effort }
+import ./board { Board, Place, clears_clashes, clears_rule, disagree, is_among, touches }
 import ./changes { Change }
 import ./edits { shows, text_obeys }
 import ./evidence { evidence_from, grounds_justify, text_of }
@@ -40,17 +40,8 @@ pub fn solve(input: Table, rules: [Rule], effort: Effort) -> Repair {
   }
 
   grid = Grid.new(input, rules)
-  settlement = appeals.settle(grid, effort)
-  freed = freed_cells(settlement.plans)
-  proof plans_clear_clashes(grid, settlement.verdicts, settlement.plans, freed)
-
-  // Only a row that disagrees with a verdict frees a cell, and an unconnected row never does.
-  prove every place in freed {
-    grid.may_change(place.row, place.column) and grid.is_connected(place.row)
-  } by {
-    prove not agrees_with_all(grid, settlement.verdicts, place.row)
-  }
-
+  choices = choose(grid, effort)
+  freed = choices.freed
   board = Board.new(grid, freed)
   repaired = edits.apply(input, board, freed)
   prove every row, cells in input.rows { grid.is_connected(row) or repaired.rows[row] == cells }
@@ -58,11 +49,45 @@ pub fn solve(input: Table, rules: [Rule], effort: Effort) -> Repair {
     text_obeys(repaired, board, rule)
   }
 
-  Repair { repaired, changes: changes_in(input, repaired, board, settlement) }
+  Repair { repaired, changes: changes_in(input, repaired, board, choices) }
+}
+
+// What the searches have settled on.
+data Choices {
+  verdicts: List<Verdict>,
+  // The cells to give up.
+  freed: List<Place> = [],
+  // Those of them that an equally good plan would have kept.
+  tied: Set<Place> = Set(),
+}
+
+spec fn may_all_change(grid: Grid, freed: [Place]) -> Bool {
+  every place in freed {
+    grid.may_change(place.row, place.column) and grid.is_connected(place.row)
+  }
+}
+
+// Searches each family alone. Together, their choices would multiply and use up each other's tries.
+fn choose(grid: Grid, effort: Effort) -> Choices {
+  claim clears_clashes(grid, result.freed) and may_all_change(grid, result.freed)
+
+  var choices = Choices { verdicts: vote.verdicts_for(grid) }
+  for at, family in grid.families {
+    invariant are_sound_verdicts(grid, choices.verdicts) and may_all_change(grid, choices.freed)
+    invariant every done in grid.families[..at] { clears_family(grid, done, choices.freed) }
+
+    plans = appeals.settle(grid, family, edit choices.verdicts, effort)
+    freed = freed_cells(plans)
+    proof plans_clear_clashes(grid, family, choices.verdicts, plans, freed)
+    choices.tied.extend(freed.filter(place => plans[place.row].tied.has(place.column)))
+    choices.freed.append(freed)
+  }
+
+  choices
 }
 
 // Compares the board with the input, so that no change can be left out.
-fn changes_in(input: Table, repaired: Table, board: Board, settlement: Settlement) -> List<Change> {
+fn changes_in(input: Table, repaired: Table, board: Board, choices: Choices) -> List<Change> {
   proved require input == board.grid.input and shows(repaired, board) and is_well_formed(input, [])
   claim lists_changes(input, repaired, result)
   claim every change in result {
@@ -79,7 +104,7 @@ fn changes_in(input: Table, repaired: Table, board: Board, settlement: Settlemen
 
       place = Place { row, column }
       if board.get(place) == board.grid.row(row)[column] { continue }
-      changes.push(change_at(input, repaired, board, settlement, place))
+      changes.push(change_at(input, repaired, board, choices, place))
     }
   }
 
@@ -105,7 +130,7 @@ fn change_at(
   input: Table,
   repaired: Table,
   board: Board,
-  settlement: Settlement,
+  choices: Choices,
   place: Place,
 ) -> Change {
   proved require input == board.grid.input and shows(repaired, board) and is_well_formed(input, [])
@@ -123,8 +148,7 @@ fn change_at(
     after: repaired.rows[place.row][place.column].value,
     cost: board.cost(place),
     evidence: evidence_from(input, board.grid.rules[grounds.rule], grounds),
-    is_tie: settlement.plans[place.row].tied.has(place.column)
-      or lost_tied_vote(board, settlement.verdicts, place),
+    is_tie: choices.tied.has(place) or lost_tied_vote(board, choices.verdicts, place),
   }
 
   proof grounds_justify(repaired, board, place, grounds, change)
@@ -151,17 +175,29 @@ fn freed_cells(plans: [Plan]) -> List<Place> {
   freed
 }
 
+spec fn clears_family(grid: Grid, family: [Size], freed: [Place]) -> Bool {
+  every index in family {
+    if index < grid.rules.size { clears_rule(grid, grid.rules[index], freed) }
+  }
+}
+
 // Two rows that keep their cells and disagree are in one group, and can't both follow its verdict.
-proof fn plans_clear_clashes(grid: Grid, verdicts: [Verdict], plans: [Plan], freed: [Place]) {
+proof fn plans_clear_clashes(
+  grid: Grid,
+  family: [Size],
+  verdicts: [Verdict],
+  plans: [Plan],
+  freed: [Place],
+) {
   require are_sound_verdicts(grid, verdicts) and plans.size == grid.height
-  require every row, plan in plans { is_sound_plan(grid, verdicts, row, plan.freed) }
+  require every row, plan in plans { is_sound_plan(grid, family, verdicts, row, plan.freed) }
   require lists_freed(plans, freed)
-  claim clears_clashes(grid, freed)
+  claim clears_family(grid, family, freed) and may_all_change(grid, freed)
 
   prove every index, rule in grid.rules {
     every a, one in grid.values.rows {
       every b, other in grid.values.rows {
-        if disagree(rule, one, other) {
+        if family.has(index) and disagree(rule, one, other) {
           rule.locks(grid.input.rows[a]) or touches(freed, rule, a) or touches(freed, rule, b)
         }
       }
@@ -170,6 +206,13 @@ proof fn plans_clear_clashes(grid: Grid, verdicts: [Verdict], plans: [Plan], fre
     prove grid.group_at(a, index) is not none and grid.group_at(a, index) == grid.group_at(b, index)
     prove gives_way(grid, verdicts, a, plans[a].freed, index)
     prove gives_way(grid, verdicts, b, plans[b].freed, index)
+  }
+
+  // Only a row that disagrees with a verdict frees a cell, and an unconnected row never does.
+  prove every place in freed {
+    grid.may_change(place.row, place.column) and grid.is_connected(place.row)
+  } by {
+    prove not agrees_with_all(grid, family, verdicts, place.row)
   }
 }
 

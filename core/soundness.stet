@@ -29,8 +29,8 @@ pub spec fn frees_any(rule: Rule, freed: [Size]) -> Bool {
   any column in freed { column == rule.to or rule.from.has(column) }
 }
 
-pub spec fn agrees_with_all(grid: Grid, verdicts: [Verdict], row: Size) -> Bool {
-  every index in 0..grid.rules.size {
+pub spec fn agrees_with_all(grid: Grid, family: [Size], verdicts: [Verdict], row: Size) -> Bool {
+  every index in family {
     if grid.group_at(row, index) is some(group) { agrees(grid, verdicts, row, group) }
   }
 }
@@ -39,15 +39,27 @@ pub spec fn may_free(grid: Grid, row: Size, freed: [Size]) -> Bool {
   every column in freed { grid.may_change(row, column) }
 }
 
-pub spec fn is_enough(grid: Grid, verdicts: [Verdict], row: Size, freed: [Size]) -> Bool {
-  every index in 0..grid.rules.size { gives_way(grid, verdicts, row, freed, index) }
+pub spec fn is_enough(
+  grid: Grid,
+  family: [Size],
+  verdicts: [Verdict],
+  row: Size,
+  freed: [Size],
+) -> Bool {
+  every index in family { gives_way(grid, verdicts, row, freed, index) }
 }
 
 // The row gives up enough, nothing that is locked, and nothing at all if it already agrees.
-pub spec fn is_sound_plan(grid: Grid, verdicts: [Verdict], row: Size, freed: [Size]) -> Bool {
-  is_enough(grid, verdicts, row, freed)
+pub spec fn is_sound_plan(
+  grid: Grid,
+  family: [Size],
+  verdicts: [Verdict],
+  row: Size,
+  freed: [Size],
+) -> Bool {
+  is_enough(grid, family, verdicts, row, freed)
     and may_free(grid, row, freed)
-    and if agrees_with_all(grid, verdicts, row) { freed.is_empty() }
+    and if agrees_with_all(grid, family, verdicts, row) { freed.is_empty() }
 }
 
 // A verdict never contradicts a locked member. In a group that isn't connected to a violation, it's

@@ -1,6 +1,6 @@
 // Chooses a first value for each group, by a vote among its members.
 
-import ./grid { Grid, Group, Value, disagreement_connects, member_connects }
+import ./grid { Grid, Group, Value, disagreement_connects }
 import ./soundness { are_sound_verdicts, is_sound_verdict }
 
 // What a group has settled on. A member may keep both its key and its value only if that value is
@@ -28,15 +28,12 @@ Tally is Ordered
 pub fn verdicts_for(grid: Grid) -> List<Verdict> {
   claim are_sound_verdicts(grid, result)
 
-  is_connected = grid.connected_rows()
+  is_connected = grid.connected_groups()
   List.filled_by(grid.groups.size, id => verdict_for(grid, id, is_connected))
 }
 
 fn verdict_for(grid: Grid, id: Size, is_connected: [Bool]) -> Verdict {
-  proved require every row, is_marked in is_connected {
-    if is_marked { grid.is_connected(row) }
-  }
-
+  proved require grid.are_connected(is_connected)
   claim is_sound_verdict(grid, id, result)
 
   group = grid.groups[id]
@@ -49,12 +46,7 @@ fn verdict_for(grid: Grid, id: Size, is_connected: [Bool]) -> Verdict {
   if common is none { return count_votes(grid, group) }
 
   // Rows that aren't connected to a violation stay as they are, because their groups are final.
-  is_final = not is_connected[group.members[0]]
-  prove if not is_final { grid.is_connected_group(id) } by {
-    member_connects(grid, id, group.members[0])
-  }
-
-  Verdict { value: common, is_final }
+  Verdict { value: common, is_final: not is_connected[id] }
 }
 
 fn count_votes(grid: Grid, group: Group) -> Verdict {
