@@ -41,6 +41,7 @@ pub data Plan {
 }
 
 // After `max_tries` sets of cells, the search stops looking for the best plan and takes a good one.
+// That is never worse than giving up the `to` cell of each clash.
 pub fn plan_row(
   grid: Grid,
   family: [Size],
@@ -86,8 +87,8 @@ type Culprit { column: Size, weight: Int }
 
 type Outcome = fits(Score) | clashes(List<Culprit>)
 
-spec fn Search.is_finished(self) -> Bool {
-  is_enough(@grid, @family, @verdicts, @row, @plan.freed) and may_free(@grid, @row, @plan.freed)
+spec fn Search.may_adopt(self, freed: [Size]) -> Bool {
+  is_enough(@grid, @family, @verdicts, @row, freed) and may_free(@grid, @row, freed)
 }
 
 fn Attempt.freeing(take self, culprit: Culprit) -> Attempt {
@@ -98,16 +99,16 @@ fn Attempt.freeing(take self, culprit: Culprit) -> Attempt {
 
 // Tries sets of cells, cheapest first. Each clash leads to one larger set for each of its culprits.
 fn Search.run(edit self, max_tries: Size) {
-  claim @is_finished()
+  claim @may_adopt(@plan.freed)
 
   var queue = Heap.of([Attempt {}], (a, b) => a < b), seen = Set<List<Size>>()
   var best: Score? = none, last = Attempt {}
   for _ in 0..max_tries {
     invariant every attempt in queue.items() { may_free(@grid, @row, attempt.freed) }
-    invariant best is none or @is_finished()
+    invariant best is none or @may_adopt(@plan.freed)
 
     last = queue.pop((a, b) => a < b) else break
-    if best is some(score) and last.cost > score.cost { break }
+    if best is some(score) and last.cost > score.cost { return }
     match @follow(last) {
       :fits(score) => {
         if best is some(other) and other <= score {
@@ -124,23 +125,39 @@ fn Search.run(edit self, max_tries: Size) {
     }
   }
 
-  if best is none { @finish_greedily(last) }
+  if best is none {
+    (attempt, score) = @finish_greedily(last, :cheapest)
+    @adopt(attempt, score)
+  }
+
+  // Tries that ran out may all have gone on mixes of correcting and leaving.
+  if not queue.is_empty() {
+    (attempt, score) = @finish_greedily(Attempt {}, :correcting)
+    if score < @plan.score { @adopt(attempt, score) }
+  }
 }
 
+// Which of a clash's culprits to give up.
+type Greed = cheapest | correcting
+
 // Each pass frees a cell that was still kept, so this ends within the width of the row.
-fn Search.finish_greedily(edit self, take start: Attempt) {
+fn Search.finish_greedily(edit self, take start: Attempt, greed: Greed) -> (Attempt, Score) {
   proved require may_free(@grid, @row, start.freed)
-  claim @is_finished()
+  claim @plan.freed == old @plan.freed and @may_adopt(result.0.freed)
 
   var attempt = start
   loop {
     invariant may_free(@grid, @row, attempt.freed)
 
     match @follow(attempt) {
-      :fits(score) => return @adopt(attempt, score)
+      :fits(score) => return (attempt, score)
       :clashes(culprits) => {
-        cheapest = culprits.min_by(culprit => culprit.weight) else panic("a clash has a culprit")
-        attempt = attempt.freeing(cheapest)
+        chosen = match greed {
+          :cheapest => culprits.min_by(culprit => culprit.weight)
+          :correcting => culprits.first()
+        }
+
+        attempt = attempt.freeing(chosen else panic("a clash has a culprit"))
       }
     }
   }
@@ -262,7 +279,7 @@ fn Search.dictated_by(edit self, group: Size) -> Value? {
   value
 }
 
-// The `to` cell comes first, so that the greedy finish would rather correct a row than move it.
+// The `to` cell comes first, so that a greedy finish would rather correct a row than move it.
 fn Search.culprits(self, rule: Rule, draft: Draft) -> List<Culprit> {
   claim every culprit in result { @grid.may_change(@row, culprit.column) }
   claim if result.is_empty() {

@@ -49,6 +49,10 @@ test "a search that runs out of tries still finds a plan" {
   expect plan_for("1*3 Rye*2 S*2", chain, max_tries: 0).freed == [1, 2]
 }
 
+test "a search that runs out of tries does no worse than correcting the row" {
+  expect plan_for("1*2 Ayr*2 S*3", "zip > county, town > county", each(0..6)).freed == [2]
+}
+
 test "a plan remembers the groups that stood in its way" {
   plan = plan_for("1*5 Rye*2 S*2", chain)
   expect plan.visited == [2]
