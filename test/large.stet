@@ -76,6 +76,24 @@ fn orders(height: Size) {
   if replaced == 0 or right * 100 < replaced * 95 { panic("too many replacements are wrong") }
 }
 
+// A town has ten zips of five rows. In three of them, the wrong county wins the zip's vote.
+fn outvoted_zips(height: Size) {
+  rows = List<List<Cell>>.filled_by(height, row => {
+    is_wrong = row % 50 < 15 and row % 5 < 3
+    [cell("{row / 5}", 100), cell("{row / 50}", 100), cell(if is_wrong { "S" } else { "N" })]
+  })
+
+  found = timed("outvoted zips", Table { columns: ["zip", "town", "county"], rows }, [
+    depends("town", ["zip"]),
+    depends("county", ["town"]),
+    depends("county", ["zip"]),
+  ])
+
+  if found.cost() != height / 50 * 9 or found.changes.any(change => change.after != "N") {
+    panic("each S should have become N")
+  }
+}
+
 // Every row is in one group and has a value of its own, so each is a rival of all the others.
 fn one_group(height: Size) {
   rows = List<List<Cell>>.filled_by(height, row => [locked("1"), cell("t{row}"), cell("c{row}")])
@@ -283,6 +301,7 @@ fn main() {
   }
 
   check_growth(height, orders)
+  check_growth(max(height, 200_000), outvoted_zips)
   check_growth(height, one_group)
   check_growth(height, zigzag)
   check_growth(height, relay)
