@@ -20,6 +20,7 @@ Rules 2 and 4 are for every call. The rest of the first seven are about a repair
 12. A table gets the same changes, fills and gaps whichever of my marks its blanks are spelled with.
 13. Giving a row or a column a weight never unlocks a cell.
 14. Sets of dependencies that share no column are repaired as well together as apart: at no more cost, and at equal cost with no more unknowns.
+15. If correcting just one column that determines no other would mend my table, the repair costs no more than that, however large the groups, and in any order of rows and dependencies.
 
 ## Other rules
 - If the evidence is tied, the earliest row's value wins, unless another is cheaper under the other dependencies. Either way the change is flagged as a tie.

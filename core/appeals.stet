@@ -1,7 +1,7 @@
 // Improves on the vote, which looks at each group alone and so can't see what a verdict really
 // costs.
 //
-// An appeal gives one group another value, and plans again for every row that reads that verdict.
+// An appeal gives one group or a pool of them another value, and plans again for their readers.
 // It stands only if those rows' total score goes down, with any charge for a contradiction that it
 // hides, so appeals can't go round in circles.
 
@@ -9,6 +9,7 @@ part joint_appeals
 
 import ./grid { Grid, Value }
 import ./plans { Objection, Plan, Score }
+import ./pools { Pools, are_open }
 import ./soundness { are_sound_verdicts, is_sound_plan }
 import ./vote { Verdict }
 
@@ -60,6 +61,11 @@ spec fn Settlement.is_sound_but_for(self, stale: [Size]) -> Bool {
     }
 }
 
+spec fn Settlement.has_finals_of(self, earlier: [Verdict]) -> Bool {
+  @verdicts.size == earlier.size
+    and every id, verdict in @verdicts { verdict.is_final == earlier[id].is_final }
+}
+
 // Improves the verdicts of one family's groups, and returns each row's plan for following them.
 pub fn settle(
   grid: Grid,
@@ -71,6 +77,7 @@ pub fn settle(
   claim are_sound_verdicts(grid, verdicts) and result.size == grid.height
   claim every row, plan in result { is_sound_plan(grid, family, verdicts, row, plan.freed) }
 
+  pools = Pools.new(grid, family, verdicts)
   var settlement = Settlement {
     grid,
     family,
@@ -89,15 +96,41 @@ pub fn settle(
     settlement.adopt(row, settlement.plan_for(row))
   }
 
-  for _ in 0..effort.rounds {
-    invariant settlement.is_sound()
-
-    if settlement.due.is_empty() and not settlement.hear_dear_rows() { break }
-    for group in replace(edit settlement.due, Set()) { settlement.hear(group) }
-  }
+  // Pools come last, since a pool's value can overwrite many rows where a small appeal would do.
+  settlement.hear_rounds()
+  if settlement.hear_pools(pools) { settlement.hear_rounds() }
 
   verdicts = take settlement.verdicts
   take settlement.plans
+}
+
+fn Settlement.hear_rounds(edit self) {
+  proved require @is_sound()
+  claim @is_sound()
+
+  for _ in 0..@effort.rounds {
+    invariant @is_sound()
+
+    if @due.is_empty() and not @hear_dear_rows() { break }
+    for group in replace(edit @due, Set()) { @hear(group) }
+  }
+}
+
+// Returns whether any appeal stood. No limit applies, so that no repair costs more than correcting
+// one column would. Each group is only in a few of these appeals.
+fn Settlement.hear_pools(edit self, pools: Pools) -> Bool {
+  proved require @is_sound()
+  claim @is_sound()
+
+  var has_won = false
+  for motions in pools.motions(@verdicts) {
+    invariant @is_sound() and @has_finals_of(old @verdicts)
+
+    rows = Set.of(motions.flat_map(motion => @readers(motion.group))).keys()
+    if @appeal(motions, rows) { has_won = true }
+  }
+
+  has_won
 }
 
 fn Settlement.plan_for(self, row: Size) -> Plan {
@@ -130,7 +163,7 @@ fn Settlement.hear(edit self, group: Size) {
   rows = @readers(group)
   for rival in @rivals(group, rows).first_items(@effort.rivals_per_group) {
     if @is_out_of_tries(rows) { return }
-    if @appeal(group, rival, rows) { return }
+    if @appeal([Objection { group, wanted: rival }], rows) { return }
   }
 }
 
@@ -180,14 +213,22 @@ fn Settlement.rivals(self, group: Size, rows: [Size]) -> List<Value?> {
   hopes.keys().sorted_by(value => -hopes[value])
 }
 
-// Tries a value for a group, and keeps it if the rows do better.
-fn Settlement.appeal(edit self, group: Size, rival: Value?, rows: [Size]) -> Bool {
-  proved require @is_sound() and group < @verdicts.size and not @verdicts[group].is_final
-  proved require every member in @grid.groups[group].members { rows.has(member) }
-  claim @is_sound() and not @verdicts[group].is_final
+// Tries other values for some groups, and keeps them if the rows do better.
+fn Settlement.appeal(edit self, motions: [Objection], rows: [Size]) -> Bool {
+  proved require @is_sound() and are_open(@verdicts, motions)
+  proved require every motion in motions {
+    every member in @grid.groups[motion.group].members { rows.has(member) }
+  }
 
-  surcharge = @surcharge(group, rival) else return false
-  standing = replace(edit @verdicts[group].value, rival)
+  claim @is_sound() and @has_finals_of(old @verdicts)
+
+  var surcharge = 0
+  for motion in motions {
+    surcharge += @surcharge(motion.group, motion.wanted) else return false
+  }
+
+  standing = motions.map(motion => Objection { ..motion, wanted: @verdicts[motion.group].value })
+  @grant(motions)
   var before = Score {}, after = Score { cost: surcharge }, new_plans = List<Plan>()
   for row in rows { before = before.plus(@plans[row].score) }
   for at, row in rows {
@@ -200,7 +241,7 @@ fn Settlement.appeal(edit self, group: Size, rival: Value?, rows: [Size]) -> Boo
     @tries[row] += plan.tries
     after = after.plus(plan.score)
     if after >= before {
-      @verdicts[group].value = standing
+      @grant(standing)
       return false
     }
 
@@ -219,6 +260,28 @@ fn Settlement.appeal(edit self, group: Size, rival: Value?, rows: [Size]) -> Boo
   }
 
   true
+}
+
+// Each group that a motion names has a value that one asked for, and nothing else has changed.
+spec fn is_granted(before: [Verdict], after: [Verdict], motions: [Objection]) -> Bool {
+  after.size == before.size and every id, verdict in after {
+    verdict.is_final == before[id].is_final
+      and if any motion in motions { motion.group == id } {
+        any motion in motions { motion.group == id and motion.wanted == verdict.value }
+      } else {
+        verdict.value == before[id].value
+      }
+  }
+}
+
+fn Settlement.grant(edit self, motions: [Objection]) {
+  claim is_granted(old @verdicts, @verdicts, motions)
+
+  for at, motion in motions {
+    invariant is_granted(old @verdicts, @verdicts, motions[..at])
+
+    @verdicts[motion.group].value = motion.wanted
+  }
 }
 
 // A group with no value has its members blank the cell, which may hide a contradiction further down

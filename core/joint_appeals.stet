@@ -38,7 +38,7 @@ fn Settlement.hear_dear_rows(edit self) -> Bool {
 fn Settlement.appeal_jointly(edit self, joint: Joint, groups_left: Size) -> Bool {
   proved require @is_sound()
   claim @is_sound()
-  claim every id, verdict in @verdicts { verdict.is_final == (old @verdicts)[id].is_final }
+  claim @has_finals_of(old @verdicts)
   claim identical(@grid, old @grid) and @family == old @family
   decreases groups_left
 
@@ -46,7 +46,7 @@ fn Settlement.appeal_jointly(edit self, joint: Joint, groups_left: Size) -> Bool
 
   for objection in Set.of(joint.rows.keys().flat_map(row => @plans[row].objections)) {
     invariant @is_sound() and identical(@grid, old @grid) and @family == old @family
-    invariant every id, verdict in @verdicts { verdict.is_final == (old @verdicts)[id].is_final }
+    invariant @has_finals_of(old @verdicts)
 
     Objection { group, wanted } = objection
     if @joint_tries >= @effort.joint_tries { break }
@@ -81,7 +81,7 @@ fn Settlement.appeal_jointly(edit self, joint: Joint, groups_left: Size) -> Bool
 fn Settlement.overturn(edit self, group: Size, value: Value?) -> Int {
   proved require @is_sound() and group < @verdicts.size and not @verdicts[group].is_final
   claim @is_sound()
-  claim every id, verdict in @verdicts { verdict.is_final == (old @verdicts)[id].is_final }
+  claim @has_finals_of(old @verdicts)
 
   @verdicts[group].value = value
   var rise = 0

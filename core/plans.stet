@@ -58,7 +58,7 @@ pub fn plan_row(
   take search.plan
 }
 
-fn follows_verdicts(grid: Grid, family: [Size], verdicts: [Verdict], row: Size) -> Bool {
+pub fn follows_verdicts(grid: Grid, family: [Size], verdicts: [Verdict], row: Size) -> Bool {
   claim result == agrees_with_all(grid, family, verdicts, row)
 
   for index in family {

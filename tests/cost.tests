@@ -34,20 +34,25 @@ test "a row that two groups pull apart can bring one of them round to the other'
     == ["0 name ?", "1 name Cy"]
 }
 
+// A name determines a title, so that its groups aren't pooled, and only a joint appeal can help.
+const contacts = "phone > name, email > name, name > title"
+
+fn untitled(rows: [Text]) -> Table { sample("phone email name title", rows.map(row => "{row} ?")) }
+
 test "two groups give way together if neither would gain alone" {
   // Both groups' votes go to Ann, since Bob's rows could leave either one for 4.
-  input = sample("phone email name", ["p1*9 e1*9 Ann*5", "p1*2 e1*2 Bob*9", "p1*2 e1*2 Bob*9"])
-  dependencies = "phone > name, email > name"
-  expect changed(input, dependencies, Effort { joint_tries: 0 }).size == 4
-  expect changed(input, dependencies, Effort { joint_group_size: 2 }).size == 4
-  expect changed(input, dependencies) == ["0 name Bob"]
+  input = untitled(["p1*9 e1*9 Ann*5", "p1*2 e1*2 Bob*9", "p1*2 e1*2 Bob*9"])
+  expect changed(input, contacts, Effort { joint_tries: 0 }).size == 4
+  expect changed(input, contacts, Effort { joint_group_size: 2 }).size == 4
+  expect changed(input, contacts) == ["0 name Bob"]
+  expect changed(input, "phone > name, email > name", each(Effort {}, Effort { joint_tries: 0 }))
+    == ["0 name Bob"]
 }
 
 test "joint appeals spend their tries on the dearest rows first" {
   cheap = List.filled_by(400, row => "p{row / 2} e{row / 2} n{row}")
   dear: List<Text> = ["p*9 e*9 Ann*5", "p*2 e*2 Bob*9", "p*2 e*2 Bob*9"]
-  input = sample("phone email name", cheap + dear)
-  expect changed(input, "phone > name, email > name", Effort { joint_tries: 100 }).last()
+  expect changed(untitled(cheap + dear), contacts, Effort { joint_tries: 100 }).last()
     == "400 name Bob"
 }
 

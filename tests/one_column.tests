@@ -54,6 +54,20 @@ test "one row doesn't overwrite two" {
   expect cost_of_correcting(input, "{triangle}, street > county") == 1
 }
 
+test "a busy zip is corrected although another town has a fault of another kind" {
+  busy = copies(120, "1 Ayr S") + copies(81, "1 Ayr N") + copies(300, "2 Ayr N")
+  other = copies(600, "3 Rye E") + [each("3 Ryee E", "3 Ayr E", "2 Rye E")]
+  found = rowmend.repair(weighted("zip town county", busy + other), declare(triangle))
+  expect found.cost() == 120 + 100
+}
+
+test "one column isn't made to agree throughout, if a cheap cell can part its groups" {
+  ann = copies(30, "p1*100 e1*100 Ann") + ["p3*100 e1*100 Ann", "p3*100 e3*100 Anne*2"]
+  bob = copies(30, "p2*100 e2*100 Bob") + ["p1*100 e2 Ann"]
+  input = sample("phone email name", ann + bob)
+  expect rowmend.repair(input, declare("phone > name, email > name")).cost() == 3
+}
+
 fn Case.add_column(edit self, edit rng: random.Rng, name: Str, values: [Int]) {
   weights = [[u32(1), 1, 1], [100, 100, 100], [0, 1, 3], [1, 5, 100]][rng.below(4)]
   @input.columns.push("{name}")
@@ -135,7 +149,9 @@ fn cost_of_correcting_last(case: Case, counts: [Size]) -> Int? {
 test "no repair costs more than correcting one column that determines no other" {
   set_time_limit(5m)
   var tried = 0, dear = List<Int>()
-  for seed in 0..3_000 {
+
+  // The last three are only mended by the appeal for all pools together.
+  for seed in List.filled_by(3_000, at => at) + [6_658, 7_743, 7_999] {
     var rng = random.new(u64(seed))
     var case = case_with_bad_column(edit rng)
     most_copies = if seed % 100 == 0 { 300 } else { [1, 4][rng.below(2)] }
