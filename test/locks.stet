@@ -1,0 +1,102 @@
+// Checks that looking for conflicts takes little time, however a table's locks and blanks lie. The
+// first argument, if there is one, is the number of rows.
+
+import random
+import rowmend { Cell, Dependency, Table, Trust }
+
+data Sales { input: Table, dependencies: List<Dependency> }
+
+// Each thing has an id and some names, which determine each other. Together the ids determine ten
+// figures. Every even row is wholly locked, and nothing is wrong.
+fn sales(height: Size, things: Size, names: Size, id_of: fn(Size, Size) -> Int) -> Sales {
+  ids = List.filled_by(things, thing => "id{thing}")
+  var columns = List<Text>(), dependencies = List<Dependency>()
+  for id in ids {
+    columns.push(id)
+    for name in List.filled_by(names, at => "{id} name{at}") {
+      columns.push(name)
+      dependencies.push(Dependency { from: [id], to: name })
+      dependencies.push(Dependency { from: [name], to: id })
+    }
+  }
+
+  for figure in List.filled_by(10, at => "figure{at}") {
+    columns.push(figure)
+    dependencies.push(Dependency { from: ids, to: figure })
+  }
+
+  rows = List.filled_by(height, row => {
+    numbers = List.filled_by(things, thing => id_of(row, thing))
+    trust = if row % 2 == 0 { Trust.locked } else { Trust.weight(1) }
+    (numbers.flat_map(id => List.filled(1 + names, id)) + List.filled(10, numbers.sum())).map(
+      number => Cell { value: "{number}", trust }
+    )
+  })
+
+  Sales { input: Table { columns, rows }, dependencies }
+}
+
+fn Sales.with_extra_lock(take self) -> Sales {
+  @input.rows[1][@input.columns.size - 1].trust = :locked
+  self
+}
+
+fn Sales.with_blanks(take self, edit rng: random.Rng) -> Sales {
+  for edit cells in @input.rows {
+    for edit cell in cells {
+      if rng.below(100) == 0 { cell.value = none }
+    }
+  }
+
+  self
+}
+
+// Adds a locked copy of row 0, whose first id is unknown and whose last figure is wrong.
+fn Sales.with_conflict(take self) -> Sales {
+  var cells = copy @input.rows[0]
+  cells[0].value = none
+  cells[cells.size - 1].value = "999"
+  @input.rows.push(cells)
+  self
+}
+
+// Returns the time of a repair, which has to change nothing and report just these conflicts.
+fn Sales.time(self, expected: [Text] = []) -> Duration {
+  start = Clock.monotonic()
+  (found, conflicts) = rowmend.repair_around_conflicts(@input, @dependencies)
+  took = Clock.monotonic() - start
+  if not found.changes.is_empty() { panic("nothing should change") }
+  if conflicts.map(each => "{each}") != expected { panic("the conflicts are {conflicts}") }
+  took
+}
+
+// Other scripts run at the same time, so a slow pair of runs is tried again.
+fn compare(name: Str, plain: Sales, other: Sales, conflicts: [Text] = []) {
+  for _ in 0..3 {
+    (usual, took) = (plain.time(), other.time(conflicts))
+    Console.print("{name}: {took}, where the plain table takes {usual}")
+    if took <= usual * 3 { return }
+  }
+
+  panic("it takes over three times as long as the plain table")
+}
+
+fn four_things(height: Size) {
+  var rng = random.new(1)
+  plain = sales(height, things: 4, names: 2, id_of: (row, thing) => row / 30.pow(thing) % 30)
+  compare("one more lock", plain, plain.with_extra_lock())
+  compare("blanks", plain, plain.with_blanks(edit rng))
+  compare("a conflict", plain, plain.with_extra_lock().with_conflict(), [
+    `id0 name0 "0" with id1 "0" with id2 "0" with id3 "0" has figure9 `
+      + "\"0\" in row 0 but \"999\" in row {height}",
+  ])
+}
+
+fn main() {
+  height = match Env.args() {
+    [arg] => arg.to_int() else panic("the argument is a number of rows")
+    else => 100_000
+  }
+
+  four_things(height)
+}
