@@ -92,11 +92,32 @@ fn four_things(height: Size) {
   ])
 }
 
+// Clean tables of any number of things, names and repeated rows, with locks and blanks anywhere.
+// However many keys that makes, they're compared with the table whose locks are whole rows.
+fn drawn_tables(height: Size) {
+  for seed in 0..12 {
+    var rng = random.new(u64(seed))
+    (things, names, variety) = (3 + seed / 2, 2 + rng.below(2), [3, 30, height][rng.below(3)])
+    plain = sales(height, things, names, id_of: (_, _) => rng.below(variety))
+
+    var other = copy plain
+    locks_in_100 = [1, 10, 60][rng.below(3)]
+    for edit cells in other.input.rows {
+      for edit cell in cells {
+        if rng.below(100) < locks_in_100 { cell.trust = :locked }
+      }
+    }
+
+    compare("{things} things with {names} names", plain, other.with_blanks(edit rng))
+  }
+}
+
 fn main() {
   height = match Env.args() {
     [arg] => arg.to_int() else panic("the argument is a number of rows")
     else => 100_000
   }
 
+  drawn_tables(height / 10)
   four_things(height)
 }
