@@ -3,6 +3,7 @@
 import ./closure { are_rules_of, declared, determined_by, is_within, leads_to, more_leads_there }
 import ./keys { keys_by_column }
 import ./promises { are_in_conflict, shared_locks }
+import ./suspects { are_suspects }
 import ./tables { Cell, Dependency, Rule, Table, are_other_locks, are_same_lock }
 
 pub spec fn follows_from(input: Table, rules: [Rule], rule: Rule) -> Bool {
@@ -30,12 +31,22 @@ pub spec fn catches_all(input: Table, rules: [Rule], implied: [Rule], rows: [Siz
 }
 
 // Returns enough implied rules to catch every conflict among these rows.
-pub fn implied_rules(input: Table, rules: [Rule], rows: [Size]) -> List<Rule> {
+pub fn implied_rules(
+  input: Table,
+  rules: [Rule],
+  rows: [Size],
+  suspects: [List<Size>],
+) -> List<Rule> {
   proved require are_rules_of(input, rules) and every row in rows { row < input.rows.size }
+  proved require are_suspects(input, rules, rows, suspects)
   claim every rule in result { follows_from(input, rules, rule) }
   claim catches_all(input, rules, result, rows)
 
-  keys = keys_by_column(input, rules, rows) else return rules_between_pairs(input, rules, rows)
+  keys = keys_by_column(input, rules, rows) else {
+    in_any = Set.of(suspects.flat_map(each => each))
+    return rules_between_pairs(input, rules, rows.filter(row => in_any.has(row)))
+  }
+
   var found = List<Rule>()
   for to, its_keys in keys {
     invariant every done in 0..to {

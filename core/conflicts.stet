@@ -5,11 +5,12 @@ import ./closure { are_rules_of, declared, leads_on, more_leads_there }
 import ./keys { is_subset }
 import ./pairs { has_new_pair }
 import ./promises {
-  are_in_conflict, is_between, is_implied, is_real, locks_differ, misses_no_pair, opposes, position,
-  positions, reports_conflicts, share_lock, shared_locks,
+  are_in_conflict, breaks_in_scope, locked_value, is_between, is_implied, is_real, locks_differ,
+  misses_no_pair, opposes, position, positions, reports_conflicts, share_lock, shared_locks,
 }
+import ./suspects { are_suspects, conflict_in, suspects_by_column }
 import ./tables { Rule, Table, is_known_lock }
-import ./violations { Violation }
+import ./violations { Violation, has_all_breakers }
 
 // Those of the declared rules come first. Each later one sets some new pair against each other.
 pub fn find(input: Table, rules: [Rule]) -> List<Violation> {
@@ -19,7 +20,11 @@ pub fn find(input: Table, rules: [Rule]) -> List<Violation> {
   rows = List<Size>
     .filled_by(input.rows.size, row => row)
     .filter(row => input.rows[row].any(is_known_lock))
-  if rows.is_empty() { return [] }
+  suspects = suspects_by_column(input, rules, rows)
+  if suspects.all(each => each.is_empty()) {
+    proof none_to_report(input, rules, rows, suspects)
+    return []
+  }
 
   var found = violations.find(input, rules, :locked_rows), earlier = copy rules
   prove every rule in rules {
@@ -29,11 +34,12 @@ pub fn find(input: Table, rules: [Rule]) -> List<Violation> {
     pairs_are_listed(input, rule, found)
   }
 
-  implied = chains.implied_rules(input, rules, rows)
+  implied = chains.implied_rules(input, rules, rows, suspects)
   for rule in implied {
     invariant are_true(input, rules, found)
 
-    more = new_conflicts(input, earlier, rule)
+    proof breakers_are_suspects(input, rules, rows, suspects, rule)
+    more = new_conflicts(input, earlier, rule, suspects[rule.to])
     proof lists_more(input, earlier, rule, found, more)
     found.append(more)
     earlier.push(rule)
@@ -45,8 +51,9 @@ pub fn find(input: Table, rules: [Rule]) -> List<Violation> {
 
 // Returns the rule's conflicts that have a pair of rows which no earlier rule sets against each
 // other.
-fn new_conflicts(input: Table, earlier: [Rule], rule: Rule) -> List<Violation> {
+fn new_conflicts(input: Table, earlier: [Rule], rule: Rule, suspects: [Size]) -> List<Violation> {
   proved require rule.is_resolved_in(input.columns)
+  proved require has_all_breakers(input, rule, :locked_rows, suspects)
   claim every conflict in result {
     conflict.dependency == rule.declared and is_real(input, conflict, :locked_rows)
   }
@@ -55,11 +62,52 @@ fn new_conflicts(input: Table, earlier: [Rule], rule: Rule) -> List<Violation> {
 
   if earlier.any(other => other.to == rule.to and is_subset(other.from, rule.from)) { return [] }
 
-  all = violations.violations_of(input, rule, :locked_rows)
+  all = violations.violations_of(input, rule, :locked_rows, suspects)
   proof pairs_are_listed(input, rule, all)
   all.filter(
     conflict => has_new_pair(input, earlier, rule, conflict.sides.flat_map(side => side.rows))
   )
+}
+
+spec fn has_all_locks(input: Table, rows: [Size]) -> Bool {
+  every row, cells in input.rows {
+    every column in 0..cells.size { locked_value(cells, column) is none or rows.has(row) }
+  }
+}
+
+proof fn breakers_are_suspects(
+  input: Table,
+  rules: [Rule],
+  rows: [Size],
+  suspects: [List<Size>],
+  rule: Rule,
+) {
+  require are_rules_of(input, rules) and follows_from(input, rules, rule)
+  require has_all_locks(input, rows) and are_suspects(input, rules, rows, suspects)
+  claim has_all_breakers(input, rule, :locked_rows, suspects.get(rule.to) else [])
+
+  prove every a, one in input.rows {
+    every b, other in input.rows {
+      if breaks_in_scope(input.columns, rule.declared, one, other, :locked_rows) {
+        conflict_in(input, rules, a, b, rule.to) and rows.has(a) and rows.has(b)
+      }
+    }
+  } by {
+    prove locks_differ(one, other, rule.to)
+    prove every column in rule.from { share_lock(one, other, column) }
+    more_leads_there(input, rules, rule.from, shared_locks(one, other), rule.to)
+  }
+}
+
+proof fn none_to_report(input: Table, rules: [Rule], rows: [Size], suspects: [List<Size>]) {
+  require are_rules_of(input, rules) and every each in suspects { each.size == 0 }
+  require has_all_locks(input, rows) and are_suspects(input, rules, rows, suspects)
+  claim reports_conflicts(input, declared(rules), [])
+
+  prove every rule in rules { misses_no_pair(input, rule.declared, [], :locked_rows) } by {
+    leads_on(input, rules, rule.from, rule)
+    breakers_are_suspects(input, rules, rows, suspects, rule)
+  }
 }
 
 spec fn are_true(input: Table, rules: [Rule], conflicts: [Violation]) -> Bool {

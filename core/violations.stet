@@ -32,20 +32,33 @@ pub fn find(input: Table, rules: [Rule], scope: Scope) -> List<Violation> {
 
   claim every rule in rules { misses_no_pair(input, rule.declared, result, scope) }
 
+  rows = List<Size>.filled_by(input.rows.size, row => row)
   var found = List<Violation>()
-  for rule in rules { found.append(violations_of(input, rule, scope)) }
+  for rule in rules { found.append(violations_of(input, rule, scope, rows)) }
   found
 }
 
-pub fn violations_of(input: Table, rule: Rule, scope: Scope) -> List<Violation> {
-  proved require rule.is_resolved_in(input.columns)
+// Every row in scope that breaks the rule is among these.
+pub spec fn has_all_breakers(input: Table, rule: Rule, scope: Scope, among: [Size]) -> Bool {
+  every a, one in input.rows {
+    every b, other in input.rows {
+      if breaks_in_scope(input.columns, rule.declared, one, other, scope) {
+        among.has(a) and among.has(b)
+      }
+    }
+  }
+}
+
+// Looks only at the rows in `among`, which have to be in order.
+pub fn violations_of(input: Table, rule: Rule, scope: Scope, among: [Size]) -> List<Violation> {
+  proved require rule.is_resolved_in(input.columns) and has_all_breakers(input, rule, scope, among)
   claim every violation in result {
     violation.dependency == rule.declared and is_real(input, violation, scope)
   }
 
   claim misses_no_pair(input, rule.declared, result, scope)
 
-  groups = sides_by_key(input.rows, rule, scope)
+  groups = sides_by_key(input.rows, rule, scope, among)
   var found = List<Violation>()
   for key, sides in groups {
     invariant every violation in found {
@@ -130,25 +143,33 @@ spec fn is_filed(groups: Map<List<Text>, Sides>, rule: Rule, cells: [Cell], row:
     and members.has(row)
 }
 
-fn sides_by_key(rows: [List<Cell>], rule: Rule, scope: Scope) -> Map<List<Text>, Sides> {
+fn sides_by_key(
+  rows: [List<Cell>],
+  rule: Rule,
+  scope: Scope,
+  among: [Size],
+) -> Map<List<Text>, Sides> {
   claim every key, sides in result {
     every value, members in sides { is_side(rows, rule, scope, key, value, members) }
   }
 
-  claim every row, cells in rows {
-    if is_counted(rule, scope, cells) { is_filed(result, rule, cells, row) }
+  claim every row in among {
+    row < rows.size
+      and if is_counted(rule, scope, rows[row]) { is_filed(result, rule, rows[row], row) }
   }
 
   var groups = Map<List<Text>, Sides>()
-  for row, cells in rows {
+  for at, row in among {
     invariant every each, sides in groups {
       every text, members in sides { is_side(rows, rule, scope, each, text, members) }
     }
 
-    invariant every done in 0..row {
-      if is_counted(rule, scope, rows[done]) { is_filed(groups, rule, rows[done], done) }
+    invariant every done in among[..at] {
+      done < rows.size
+        and if is_counted(rule, scope, rows[done]) { is_filed(groups, rule, rows[done], done) }
     }
 
+    cells = rows[row]
     if scope is :locked_rows and not rule.is_locked_in(cells) { continue }
     key = rule.key_in(cells) else continue
     value = cells[rule.to].value else continue
