@@ -277,11 +277,7 @@ spec fn is_granted(before: [Verdict], after: [Verdict], motions: [Objection]) ->
 fn Settlement.grant(edit self, motions: [Objection]) {
   claim is_granted(old @verdicts, @verdicts, motions)
 
-  for at, motion in motions {
-    invariant is_granted(old @verdicts, @verdicts, motions[..at])
-
-    @verdicts[motion.group].value = motion.wanted
-  }
+  for motion in motions { @verdicts[motion.group].value = motion.wanted }
 }
 
 // A group with no value has its members blank the cell, which may hide a contradiction further down

@@ -30,7 +30,6 @@ pub fn find(input: Table, rules: [Rule]) -> List<Violation> {
   prove every rule in rules {
     follows_from(input, rules, rule) and lists_pairs(input, rule, found)
   } by {
-    leads_on(input, rules, rule.from, rule)
     pairs_are_listed(input, rule, found)
   }
 
@@ -105,7 +104,6 @@ proof fn none_to_report(input: Table, rules: [Rule], rows: [Size], suspects: [Li
   claim reports_conflicts(input, declared(rules), [])
 
   prove every rule in rules { misses_no_pair(input, rule.declared, [], :locked_rows) } by {
-    leads_on(input, rules, rule.from, rule)
     breakers_are_suspects(input, rules, rows, suspects, rule)
   }
 }

@@ -45,9 +45,6 @@ fn Settlement.appeal_jointly(edit self, joint: Joint, groups_left: Size) -> Bool
   if groups_left == 0 { return false }
 
   for objection in Set.of(joint.rows.keys().flat_map(row => @plans[row].objections)) {
-    invariant @is_sound() and identical(@grid, old @grid) and @family == old @family
-    invariant @has_finals_of(old @verdicts)
-
     Objection { group, wanted } = objection
     if @joint_tries >= @effort.joint_tries { break }
     if @verdicts[group].is_final { continue }

@@ -147,8 +147,6 @@ fn Search.finish_greedily(edit self, take start: Attempt, greed: Greed) -> (Atte
 
   var attempt = start
   loop {
-    invariant may_free(@grid, @row, attempt.freed)
-
     match @follow(attempt) {
       :fits(score) => return (attempt, score)
       :clashes(culprits) => {

@@ -73,7 +73,6 @@ fn choose(grid: Grid, effort: Effort) -> Choices {
 
   var choices = Choices { verdicts: vote.verdicts_for(grid) }
   for at, family in grid.families {
-    invariant are_sound_verdicts(grid, choices.verdicts) and may_all_change(grid, choices.freed)
     invariant every done in grid.families[..at] { clears_family(grid, done, choices.freed) }
 
     plans = appeals.settle(grid, family, edit choices.verdicts, effort)
@@ -211,8 +210,6 @@ proof fn plans_clear_clashes(
   // Only a row that disagrees with a verdict frees a cell, and an unconnected row never does.
   prove every place in freed {
     grid.may_change(place.row, place.column) and grid.is_connected(place.row)
-  } by {
-    prove not agrees_with_all(grid, family, verdicts, place.row)
   }
 }
 

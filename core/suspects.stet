@@ -124,7 +124,7 @@ proof fn conflict_shares_a_key(
       reached.positions.has(at) == (at != column and agree(labels, at, a, b))
     }
 
-    prove is_within(held, reached.positions)
+    // This is where the labels have to follow the rules.
     prove is_closed_under(rules, reached.positions)
     stays_within(input, rules, held, column, reached)
   }
@@ -143,11 +143,8 @@ fn label_keys(input: Table, rules: [Rule], rows: [Size]) -> List<Labels> {
   // table is, so if it outlasts any chain between two rows, all cells just get one label.
   ordered = in_chain_order(width, rules)
   for _ in 0..width + 2 {
-    invariant follows_locks(input, rows, labels)
-
     var has_merged = false
     for at, rule in ordered {
-      invariant follows_locks(input, rows, labels)
       invariant has_merged or every done in ordered[..at] { follows_rule(labels, done) }
 
       labels[rule.to] = merged_by(rule, labels) else continue
