@@ -41,7 +41,7 @@ pub data Plan {
 }
 
 // After `max_tries` sets of cells, the search stops looking for the best plan and takes a good one.
-// That is never worse than giving up the `to` cell of each clash.
+// That is never worse than correcting the cells that lost, if that upsets nothing else.
 pub fn plan_row(
   grid: Grid,
   family: [Size],
@@ -87,8 +87,8 @@ type Culprit { column: Size, weight: Int }
 
 type Outcome = fits(Score) | clashes(List<Culprit>)
 
-spec fn Search.may_adopt(self, freed: [Size]) -> Bool {
-  is_enough(@grid, @family, @verdicts, @row, freed) and may_free(@grid, @row, freed)
+spec fn Search.is_finished(self) -> Bool {
+  is_enough(@grid, @family, @verdicts, @row, @plan.freed) and may_free(@grid, @row, @plan.freed)
 }
 
 fn Attempt.freeing(take self, culprit: Culprit) -> Attempt {
@@ -99,13 +99,13 @@ fn Attempt.freeing(take self, culprit: Culprit) -> Attempt {
 
 // Tries sets of cells, cheapest first. Each clash leads to one larger set for each of its culprits.
 fn Search.run(edit self, max_tries: Size) {
-  claim @may_adopt(@plan.freed)
+  claim @is_finished()
 
   var queue = Heap.of([Attempt {}], (a, b) => a < b), seen = Set<List<Size>>()
   var best: Score? = none, last = Attempt {}
   for _ in 0..max_tries {
     invariant every attempt in queue.items() { may_free(@grid, @row, attempt.freed) }
-    invariant best is none or @may_adopt(@plan.freed)
+    invariant best is none or @is_finished()
 
     last = queue.pop((a, b) => a < b) else break
     if best is some(score) and last.cost > score.cost { return }
@@ -125,37 +125,44 @@ fn Search.run(edit self, max_tries: Size) {
     }
   }
 
-  if best is none {
-    (attempt, score) = @finish_greedily(last, :cheapest)
-    @adopt(attempt, score)
-  }
+  if best is none { @finish_greedily(last) }
 
   // Tries that ran out may all have gone on mixes of correcting and leaving.
   if not queue.is_empty() {
-    (attempt, score) = @finish_greedily(Attempt {}, :correcting)
-    if score < @plan.score { @adopt(attempt, score) }
+    attempt = @plain_correction()
+    if @follow(attempt) is :fits(score) and score < @plan.score { @adopt(attempt, score) }
   }
 }
 
-// Which of a clash's culprits to give up.
-type Greed = cheapest | correcting
+// Gives up just the cells that differ from their groups' verdicts.
+fn Search.plain_correction(self) -> Attempt {
+  claim may_free(@grid, @row, result.freed)
+
+  var attempt = Attempt {}
+  for index in @family {
+    group = @grid.group_of(@row, index) else continue
+    column = @grid.rules[index].to
+    if @verdicts[group].value == @grid.row(@row)[column] or attempt.freed.has(column) { continue }
+    attempt = attempt.freeing(Culprit { column, weight: @grid.weight(@row, column) else continue })
+  }
+
+  attempt
+}
 
 // Each pass frees a cell that was still kept, so this ends within the width of the row.
-fn Search.finish_greedily(edit self, take start: Attempt, greed: Greed) -> (Attempt, Score) {
+fn Search.finish_greedily(edit self, take start: Attempt) {
   proved require may_free(@grid, @row, start.freed)
-  claim @plan.freed == old @plan.freed and @may_adopt(result.0.freed)
+  claim @is_finished()
 
   var attempt = start
   loop {
-    match @follow(attempt) {
-      :fits(score) => return (attempt, score)
-      :clashes(culprits) => {
-        chosen = match greed {
-          :cheapest => culprits.min_by(culprit => culprit.weight)
-          :correcting => culprits.first()
-        }
+    invariant may_free(@grid, @row, attempt.freed)
 
-        attempt = attempt.freeing(chosen else panic("a clash has a culprit"))
+    match @follow(attempt) {
+      :fits(score) => return @adopt(attempt, score)
+      :clashes(culprits) => {
+        cheapest = culprits.min_by(culprit => culprit.weight) else panic("a clash has a culprit")
+        attempt = attempt.freeing(cheapest)
       }
     }
   }
@@ -277,7 +284,7 @@ fn Search.dictated_by(edit self, group: Size) -> Value? {
   value
 }
 
-// The `to` cell comes first, so that a greedy finish would rather correct a row than move it.
+// The `to` cell comes first, so that the greedy finish would rather correct a row than move it.
 fn Search.culprits(self, rule: Rule, draft: Draft) -> List<Culprit> {
   claim every culprit in result { @grid.may_change(@row, culprit.column) }
   claim if result.is_empty() {
