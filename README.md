@@ -118,11 +118,11 @@ The `gaps` are the cells that are still unknown, in columns that some dependency
 | `:would_clash(value, dependency, other_row)` | The value would break the dependency with that row, perhaps only once other proposals are written too. |
 
 ## How it works
-Rows with the same key form a group, which votes on its value by what each row would pay to lose (core/vote.stet). Each losing row finds its cheapest way to agree or to leave, counting the changes that this forces under other dependencies (core/plans.stet). A group's value is overturned wherever that lowers the total (core/appeals.stet), and for the dearest rows, up to four groups are overturned together (core/joint_appeals.stet). A group may be left with no value, but is then charged for mending any contradiction that this hides. Last, the cells that were given up are filled from the rows that support them (core/board.stet).
+Sets of dependencies that share no column are searched apart, and each gets the whole `Effort` (core/families.stet). Rows with the same key form a group, which votes on its value by what each row would pay to lose (core/vote.stet). Each losing row finds its cheapest way to agree or to leave, counting the changes that this forces under other dependencies (core/plans.stet). A group's value is overturned wherever that lowers the total (core/appeals.stet), and for the dearest rows, up to four groups are overturned together (core/joint_appeals.stet). Then, for a column that determines no other, all the groups that share rows try one value together, whatever the `Effort` (core/pools.stet). A group may be left with no value, but is then charged for mending any contradiction that this hides. Last, the cells that were given up are filled from the rows that support them (core/board.stet).
 
 A million rows of six columns, under five dependencies and with 2% of the cells wrong, take about 3.5 seconds. Random cells, where nearly every row has to change, take about 0.3 ms a row with four columns, and 1 ms with thirty (test/large.stet). Declare a long chain from its start: one of 50 dependencies can take nine times as long in reverse.
 
-Conflicts are found apart from the repair (core/conflicts.stet), by one pass over the table for each set of locked columns that leads to another. With two locked columns, that adds under a second to a million rows. Locks scattered over a chain of 50 columns make over a thousand passes, or 4 seconds for 50,000 rows. Where such sets outnumber the rows with locks, every two of those rows are compared instead, so the time grows as their square: 3,000 rows under 60 tangled dependencies take about 6 seconds.
+Conflicts are found apart from the repair (core/conflicts.stet). A few passes over the rows with locks find those that could be in one (core/suspects.stet), and usually there are none. Otherwise those rows get one pass for each set of locked columns that leads to another. So 100,000 rows of 22 columns, half of them locked, take about a second, and under two with a conflict.
 
 Filling judges a cell only when some dependency comes to offer it enough rows (core/agenda.stet), so a round doesn't read the whole table. A million rows of six columns with 2% of the cells blank take 3 to 5 seconds, and 100,000 rounds of one fill each take under a second. It holds two more copies of the table while it works. Reading such a table from text, or writing it, takes about 0.2 seconds.
 
@@ -167,6 +167,19 @@ Of reading and writing:
 - Hiding stays rare. Of about 18,600 repairs of three to five rows under zip -> town and town -> county, with weights of 1, 5 and 100, 11.5% hide a contradiction. None costs over twice the cheapest repair that hides nothing (tests/cost.tests).
 - The text saved after `repair_around_conflicts`, and after filling its result, is the original with just the listed changes and fills. That's tried on 500 small tables (tests/marks.tests).
 - The rest of `is_tie`, `kind()`, `cost()`, which fault an `InvalidInput` names and the wording of messages, by examples.
-- The cost is low on small tables. With one dependency it's the least possible. With several, finding the least is NP-hard, and **no bound is promised.** On about 2,400 small random tables with weights from 1 to 400, each repair is compared with the cheapest that leaves unconnected rows alone and hides no contradiction. One costs over twice as much, at 9 times (tests/cost.tests). In a run twenty times as long, 99.5% cost no more than that cheapest, and the worst cost 19 times as much. With weights further apart it can be worse still.
+- If correcting just one column that determines no other would mend the table, the repair costs no more than that. That's tried on about 3,000 tables, some with thousands of rows, in shuffled orders and with small limits too (tests/one_column.tests), and on one of 200,000 rows (test/large.stet).
+- Sets of dependencies that share no column cost no more together than apart, and at equal cost leave no more unknowns. That's tried on 1,000 tables of up to eight such sets (tests/wide.tests).
+- Locks and blanks don't triple the time of a table that has nothing wrong. That's timed on thirteen tables with up to eight things that each have an id and names (test/locks.stet).
+- The cost is low on small tables. With one dependency it's the least possible. With several, finding the least is NP-hard, and **no bound is promised** beyond the two above. On about 2,400 small random tables with weights from 1 to 400, each repair is compared with the cheapest that leaves unconnected rows alone and hides no contradiction. One costs over twice as much, at 9 times (tests/cost.tests). In a run twenty times as long, 99.6% cost no more than that cheapest, and the worst cost 19 times as much. With weights further apart it can be worse still.
 
-**A large table can get a much dearer repair,** which blanks trusted cells where correcting cheap ones would do. The search tries changing several groups together only for the dearest rows (`Effort.joint_tries`), and only for groups of up to 200 rows (`Effort.joint_group_size`). REVIEWS.md has 501 rows whose repair costs over 150 times the cheapest. Raising the limits in `Effort` can help.
+## Limits on cost and time
+**A repair can still be much dearer than the cheapest,** and blank trusted cells where correcting cheap ones would do.
+- **If the wrong column determines another,** its groups only change together four at a time, for the dearest rows (`Effort.joint_tries`), if they have up to 200 rows (`joint_group_size`) and until a row's tries run out (`appeal_tries_per_row`). Take 120 rows of `1 Ayr S`, 81 of `1 Ayr N` and 300 of `2 Ayr N`, under zip -> town, town -> county and zip -> county, where zips and towns weigh 100. That costs 120, but 20,100 once county -> state is declared too.
+- **If several columns are wrong,** one that determines no other is still corrected wherever that lowers the total, but no bound is promised.
+- **If a row has many wrong cells under dependencies that share columns,** it can run out of tries (`tries_per_row`). It then takes the better of what it has found and just correcting those cells, if that upsets nothing else.
+
+Raising those limits in `Effort` can help.
+
+**Finding conflicts can still be slow** where locks contradict each other, even if it takes three rows to show, or where a cycle of dependencies passes them on through a long run of rows.
+- **Many rows can become suspects.** In those 100,000 rows, each of four things has an id and two names, which makes 800 sets of columns that lead to the others. If the rows' locks differ, twenty wrong locks among the ids and names take about 20 seconds.
+- **The sets multiply** with each further thing. Where they outnumber the rows with locks, every two suspects are compared instead, so the time grows as their square: 3,000 rows under 60 tangled dependencies take about 6 seconds.
