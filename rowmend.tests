@@ -69,6 +69,32 @@ test "a tie is flagged whichever dependency the evidence names" {
   expect repair(input, dependencies).changes.map(change => change.is_tie) == [true]
 }
 
+test "a tie is flagged if another cell of the key would have done as well" {
+  input = sample("town street route", ["Ayr Elm a", "Ayr Elm a", "Ayr Elm b*5"])
+  expect lines(repair(input, declare("town street > route"))) == [
+    `row 2, town: "Ayr" -> unknown, since town "Ayr" with street "Elm" has route "a" in row 0 and 1 other, unlike this row (a tie)`,
+  ]
+}
+
+test "a free cell only changes if it has to" {
+  found = repair_towns(["1 Ayr N", "1 Ayr N", "1 Ayr*0 N", "1 Rye*0 N"])
+  expect found.cost() == 0
+  expect lines(found)
+    == [`row 3, town: "Rye" -> "Ayr", since zip "1" has town "Ayr" in row 0 and 2 others`]
+}
+
+test "a dependency with no key gives the whole column one value" {
+  found = repair(sample("code land", ["A UK", "B UK", "C Uk!", "D ?"]), declare("> land"))
+  expect found.repaired == sample("code land", ["A Uk", "B Uk", "C Uk!", "D ?"])
+  expect found.cost() == 2
+  expect lines(found)[0] == `row 0, land: "UK" -> "Uk", since the table has land "Uk" in row 2`
+}
+
+test "messages escape nothing" {
+  expect lines(repair_towns([`1 A"yr N`, `1 A"yr N`, "1 Rye N"]))
+    == [`row 2, town: "Rye" -> "A"yr", since zip "1" has town "A"yr" in row 0 and 1 other`]
+}
+
 test "one locked row outweighs any number of others" {
   found = repair_towns(["1*9 Ayr*9 N", "1*9 Ayr*9 N", "1! Rye! N"])
   expect found.changes.map(change => change.after) == [some("Rye"), some("Rye")]
@@ -150,6 +176,21 @@ test "a chain may start from several columns, if all are locked" {
     == `locked cells conflict: zip "1" with street "Elm" has route "a" in row 0 but "b" in row 1`
   expect repair(sample(header, ["1! Ayr Elm! a!", "1! Ayr Elm b!"]), declare(dependencies)).cost()
     == 1
+}
+
+test "a chain's key is named in the table's order" {
+  rows: List<Text> = ["Elm! 1! Ayr a!", "Elm! 1! Ayr b!"]
+  expect refusal("street zip town route", rows, "zip > town, town street > route")
+    == `locked cells conflict: street "Elm" with zip "1" has route "a" in row 0 but "b" in row 1`
+}
+
+test "a dependency that is declared twice has its violations and conflicts listed twice" {
+  rows: List<Text> = ["1! Ayr!", "1! Rye!"]
+  twice = "zip > town, zip > town"
+  line = `zip "1" has town "Ayr" in row 0 but "Rye" in row 1`
+  violations = find_violations(sample("zip town", rows), declare(twice))
+  expect violations.size == 2 and violations[0] == violations[1]
+  expect refusal("zip town", rows, twice) == "locked cells conflict: {line}; {line}"
 }
 
 test "a chain adds no conflict between rows that a declared dependency sets against each other" {

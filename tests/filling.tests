@@ -152,6 +152,20 @@ test "a value needs enough rows" {
   expect gap_lines(found) == [`row 1, town: still unknown, since too few rows offer "Ayr": 1`]
 }
 
+test "cells that a repair corrected count towards enough rows" {
+  input = sample("zip town county", ["1*9 Ayrr*9 N", "1 Ayr N", "1 Ayr N", "1 ? N"])
+  mended = rowmend.repair(input, declare(chain))
+  expect mended.cost() == 2
+  expect mended.repaired
+    == sample("zip town county", ["1*9 Ayrr*9 N", "1 Ayrr N", "1 Ayrr N", "1 ? N"])
+  expect fill_lines(rowmend.fill_unknowns(mended.repaired, declare(chain), enough_rows: 3))
+    == [`1: row 3, town: unknown -> "Ayrr", since zip "1" has town "Ayrr" in row 0 and 2 others`]
+
+  strict = rowmend.fill_unknowns(mended.repaired, declare(chain), enough_rows: 4)
+  expect strict.fills == []
+  expect gap_lines(strict) == [`row 3, town: still unknown, since too few rows offer "Ayrr": 3`]
+}
+
 test "the rows of different dependencies don't add up to enough" {
   found = fill_contacts(["p1 e1 Ann", "p1 e2 ?", "p2 e2 Ann"], enough_rows: 2)
   expect found.fills == []

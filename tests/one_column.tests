@@ -54,6 +54,15 @@ test "one row doesn't overwrite two" {
   expect cost_of_correcting(input, "{triangle}, street > county") == 1
 }
 
+test "one locked county is followed by all the others of its town" {
+  input = weighted("zip town county", ["1 Ayr S!"] + copies(2, "1 Ayr N") + copies(3, "2 Ayr N"))
+  found = rowmend.repair(input, declare(triangle))
+  expect found.cost() == 5
+  expect found.changes.map(change => "{change}") == List.filled_by(5, at => {
+    "row {at + 1}, county: \"N\" -> \"S\", since town \"Ayr\" has county \"S\" in row 0"
+  })
+}
+
 test "a busy zip is corrected although another town has a fault of another kind" {
   busy = copies(120, "1 Ayr S") + copies(81, "1 Ayr N") + copies(300, "2 Ayr N")
   other = copies(600, "3 Rye E") + [each("3 Ryee E", "3 Ayr E", "2 Rye E")]
