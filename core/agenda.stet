@@ -37,7 +37,7 @@ fn Agenda.visit(edit self, known: Draft, row: Size, index: Size) {
   if known.is_unknown(row, rule.to) { @waiting[index].get_or_insert(key, []).push(row) }
 
   // If the key has a second value, its cells are disputed, and may as well wait for ever.
-  if known.first_backers(index, key) is some(backers) and backers.count >= @enough_rows {
+  if known.first_backing(index, key) is some(backing) and backing.support >= @enough_rows {
     rows = @waiting[index].swap_remove(key) else return
     @due.append(rows.map(each => (each, rule.to)))
   }

@@ -16,14 +16,14 @@ import ./tables { Rule }
 pub data Place { row: Size, column: Size }
 
 // A rule and a key, under which other rows contradict a cell's old value.
-pub data Grounds { rule: Size, key: List<Value>, backing: Backing }
+pub data Grounds { rule: Size, key: List<Value>, backing: Backing<Value> }
 
 pub type Board {
   pub readonly grid: read Grid,
   pub readonly freed: ProofOnly<List<Place>>,
   pub readonly values: Sheet<Value?>,
   // One for each rule.
-  pub readonly ledgers: List<Ledger>,
+  pub readonly ledgers: List<Ledger<Value>>,
   // The rule that supplied each new value.
   suppliers: Map<Place, Size> = Map(),
 }
@@ -47,7 +47,7 @@ pub type Board {
 spec fn is_supplied(
   grid: Grid,
   rows: [List<Value?>],
-  ledgers: [Ledger],
+  ledgers: [Ledger<Value>],
   place: Place,
   index: Size,
 ) -> Bool {
@@ -90,16 +90,16 @@ pub spec fn is_obeyed(grid: Grid, rule: Rule, rows: [List<Value?>]) -> Bool {
   }
 }
 
-spec fn is_entry(each: Entry?, grid: Grid, rule: Rule, row: Int, values: [Value?]) -> Bool {
+spec fn is_entry(each: Entry<Value>?, grid: Grid, rule: Rule, row: Int, values: [Value?]) -> Bool {
   (each is not none) == is_compared(rule, values)
     and if each is some(entry) {
       entry.key == key_numbers(rule, values)
         and entry.value == number_at(values, rule.to)
-        and entry.is_original == (grid.number(row, rule.to) == entry.value)
+        and entry.counts == (grid.number(row, rule.to) == entry.value)
     }
 }
 
-spec fn is_up_to_date(ledger: Ledger, grid: Grid, rule: Rule, rows: [List<Value?>]) -> Bool {
+spec fn is_up_to_date(ledger: Ledger<Value>, grid: Grid, rule: Rule, rows: [List<Value?>]) -> Bool {
   ledger.entries.size == rows.size
     and every row, values in rows { is_entry(ledger.entries[row], grid, rule, row, values) }
 }
@@ -184,11 +184,11 @@ spec fn reads_alike(rule: Rule, a: [Value?], b: [Value?]) -> Bool {
     and number_at(a, rule.to) == number_at(b, rule.to)
 }
 
-fn ledger_for(grid: Grid, values: Sheet<Value?>, rule: Rule) -> Ledger {
+fn ledger_for(grid: Grid, values: Sheet<Value?>, rule: Rule) -> Ledger<Value> {
   proved require values.rows.size == grid.height
   claim is_up_to_date(result, grid, rule, values.rows)
 
-  var ledger = Ledger.new(grid.height)
+  var ledger = Ledger<Value>.new(grid.height, :first_enrolled)
   for row in 0..grid.height {
     invariant every at, entry in ledger.entries {
       if at < row { is_entry(entry, grid, rule, at, values.rows[at]) } else { entry is none }
@@ -200,8 +200,9 @@ fn ledger_for(grid: Grid, values: Sheet<Value?>, rule: Rule) -> Ledger {
   ledger
 }
 
-// Records what a row says under a rule, if it knows all the cells that the rule reads.
-fn enroll(edit ledger: Ledger, grid: Grid, rule: Rule, row: Size, values: [Value?]) {
+// Records what a row says under a rule, if it knows all the cells that the rule reads. It only
+// counts as support for a value that it had in the input.
+fn enroll(edit ledger: Ledger<Value>, grid: Grid, rule: Rule, row: Size, values: [Value?]) {
   proved require row < grid.height and row < ledger.entries.size and ledger.entries[row] is none
   claim ledger.entries.size == old ledger.entries.size
   claim ledger.entries == (old ledger.entries).with_item_at(row, ledger.entries[row])
@@ -209,7 +210,7 @@ fn enroll(edit ledger: Ledger, grid: Grid, rule: Rule, row: Size, values: [Value
   claim ledger.vouches_for_all_of(old ledger)
 
   (key, value) = key_and_value(rule, values) else return
-  ledger.enroll(row, Entry { key, value, is_original: grid.row(row)[rule.to] == value })
+  ledger.enroll(row, key, value, counts: grid.row(row)[rule.to] == value)
 }
 
 pub spec fn Board.number(self, row: Int, column: Int) -> Value? {

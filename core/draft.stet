@@ -1,30 +1,33 @@
 // A table whose unknown cells are being filled, and what its other rows say about them.
 
 import ./changes { Evidence }
+import ./ledger { Backing, Entry, Ledger, is_support }
 import ./promises { breaks, is_offer, says, value_at, with_value }
 import ./tables { Cell, Dependency, Rule, Table }
-import ./tally { Backers, Entry, Tally, are_backers, is_entry }
 
 pub type Draft {
   pub readonly contents: Table,
   pub readonly rules: List<Rule>,
   // One for each rule.
-  tallies: List<Tally>,
+  ledgers: List<Ledger<Text>>,
 }
   claim every rule in @rules { rule.is_resolved_in(@contents.columns) }
-  claim @tallies.size == @rules.size
-  claim every index, each in @tallies { is_tally_of(@contents.rows, @rules[index], each.entries) }
+  claim @ledgers.size == @rules.size
+  claim every index, each in @ledgers {
+    each.choice is :earliest_row and is_ledger_of(@contents.rows, @rules[index], each.entries)
+  }
 
-spec fn is_entry_of(cells: [Cell], rule: Rule, each: Entry?) -> Bool {
+spec fn is_entry_of(cells: [Cell], rule: Rule, each: Entry<Text>?) -> Bool {
   match each {
     some(entry) => rule.compares(cells)
       and entry.key == rule.key(cells)
       and entry.value == value_at(cells, rule.to)
+      and entry.counts
     none => not rule.compares(cells)
   }
 }
 
-spec fn is_tally_of(rows: [List<Cell>], rule: Rule, entries: [Entry?]) -> Bool {
+spec fn is_ledger_of(rows: [List<Cell>], rule: Rule, entries: [Entry<Text>?]) -> Bool {
   entries.size == rows.size and every row, cells in rows { is_entry_of(cells, rule, entries[row]) }
 }
 
@@ -32,13 +35,13 @@ pub fn Draft.new(input: Table, rules: [Rule]) -> Draft {
   proved require every rule in rules { rule.is_resolved_in(input.columns) }
   claim result.contents == input and result.rules == rules
 
-  Draft { contents: input, rules: copy rules, tallies: rules.map(rule => tally_of(input, rule)) }
+  Draft { contents: input, rules: copy rules, ledgers: rules.map(rule => ledger_of(input, rule)) }
 }
 
-fn tally_of(input: Table, rule: Rule) -> Tally {
-  claim is_tally_of(input.rows, rule, result.entries)
+fn ledger_of(input: Table, rule: Rule) -> Ledger<Text> {
+  claim result.choice is :earliest_row and is_ledger_of(input.rows, rule, result.entries)
 
-  var found = Tally.new(input.rows.size)
+  var found = Ledger<Text>.new(input.rows.size, :earliest_row)
   for row, cells in input.rows {
     invariant found.entries.size == input.rows.size
     invariant every later in row..input.rows.size { found.entries[later] is none }
@@ -49,14 +52,14 @@ fn tally_of(input: Table, rule: Rule) -> Tally {
   found
 }
 
-fn count_row(edit found: Tally, rule: Rule, row: Size, cells: [Cell]) {
+fn count_row(edit found: Ledger<Text>, rule: Rule, row: Size, cells: [Cell]) {
   proved require row < found.entries.size and found.entries[row] is none
   claim found.entries.size == old found.entries.size
     and is_entry_of(cells, rule, found.entries[row])
   claim found.entries == (old found.entries).with_item_at(row, found.entries[row])
 
   value = cells[rule.to].value else return
-  found.add(row, rule.key_in(cells) else return, value)
+  found.enroll(row, rule.key_in(cells) else return, value, counts: true)
 }
 
 pub fn Draft.is_unknown(self, row: Size, column: Size) -> Bool {
@@ -71,9 +74,9 @@ pub fn Draft.write(edit self, row: Size, column: Size, value: Str) {
 
   @contents.rows[row][column].value = value
   for index, rule in @rules {
-    invariant @tallies.size == @rules.size
-    invariant every at, each in @tallies {
-      is_tally_of(
+    invariant @ledgers.size == @rules.size
+    invariant every at, each in @ledgers {
+      is_ledger_of(
         if at < index { @contents.rows } else { old @contents.rows },
         @rules[at],
         each.entries,
@@ -81,14 +84,14 @@ pub fn Draft.write(edit self, row: Size, column: Size, value: Str) {
     }
 
     if rule.reads(column) {
-      count_row(edit @tallies[index], rule, row, @contents.rows[row])
+      count_row(edit @ledgers[index], rule, row, @contents.rows[row])
     }
   }
 }
 
 // Returns the rows that have this key under a rule, and the first value that was counted with it.
-pub fn Draft.first_backers(self, rule: Size, key: List<Text>) -> read Backers? {
-  @tallies[rule].get(key)?.first
+pub fn Draft.first_backing(self, rule: Size, key: List<Text>) -> read Backing<Text>? {
+  @ledgers[rule].first(key)
 }
 
 // Returns the values that other rows offer an unknown cell, in the order of the rules, and at most
@@ -101,11 +104,11 @@ pub fn Draft.offers(self, row: Size, column: Size) -> List<Evidence> {
   for index, rule in @rules {
     if rule.to != column { continue }
     key = rule.key_in(@contents.rows[row]) else continue
-    sides = @tallies[index].get(key) else continue
-    proof entries_match_rows(@contents, rule, @tallies[index].entries, key, sides.first.value)
+    sides = @ledgers[index].get(key) else continue
+    proof entries_match_rows(@contents, rule, @ledgers[index].entries, key, sides.first.value)
     found.push(offer(rule, key, sides.first))
     if sides.second is some(second) {
-      proof entries_match_rows(@contents, rule, @tallies[index].entries, key, second.value)
+      proof entries_match_rows(@contents, rule, @ledgers[index].entries, key, second.value)
       found.push(offer(rule, key, second))
     }
   }
@@ -118,29 +121,29 @@ pub spec fn Draft.is_offered(self, row: Int, column: Int, evidence: Evidence) ->
     and any rule in @rules { rule.declared == evidence.dependency }
 }
 
-fn offer(rule: Rule, key: [Text], backers: Backers) -> Evidence {
+fn offer(rule: Rule, key: [Text], backing: Backing<Text>) -> Evidence {
   Evidence {
     dependency: rule.declared,
     key: copy key,
-    value: backers.value,
-    witness: backers.earliest,
-    support: backers.count,
+    value: backing.value,
+    witness: backing.witness,
+    support: backing.support,
   }
 }
 
 proof fn entries_match_rows(
   contents: Table,
   rule: Rule,
-  entries: [Entry?],
+  entries: [Entry<Text>?],
   key: [Text],
   value: Text,
 ) {
-  require rule.is_resolved_in(contents.columns) and is_tally_of(contents.rows, rule, entries)
+  require rule.is_resolved_in(contents.columns) and is_ledger_of(contents.rows, rule, entries)
   claim every row, cells in contents.rows {
-    is_entry(entries[row], key, value) == says(contents.columns, rule.declared, cells, key, value)
+    is_support(entries[row], key, value) == says(contents.columns, rule.declared, cells, key, value)
   }
 
-  claim entries.count(each => is_entry(each, key, value))
+  claim entries.count(each => is_support(each, key, value))
     == contents.rows.count(cells => says(contents.columns, rule.declared, cells, key, value))
 }
 
@@ -160,11 +163,11 @@ pub spec fn spares(contents: Table, rule: Rule, cells: [Cell], column: Int) -> B
 proof fn agreeing_entries_spare(
   contents: Table,
   rule: Rule,
-  entries: [Entry?],
+  entries: [Entry<Text>?],
   cells: [Cell],
   column: Int,
 ) {
-  require rule.is_resolved_in(contents.columns) and is_tally_of(contents.rows, rule, entries)
+  require rule.is_resolved_in(contents.columns) and is_ledger_of(contents.rows, rule, entries)
   claim if every each in entries {
     if each is some(entry) and entry.key == rule.key(cells) {
       entry.value == value_at(cells, rule.to)
@@ -190,11 +193,11 @@ pub fn Draft.clash(self, row: Size, column: Size, value: Str) -> (Dependency, Si
   for index, rule in @rules {
     invariant every done in @rules[..index] { spares(@contents, done, cells, column) }
 
-    proof agreeing_entries_spare(@contents, rule, @tallies[index].entries, cells, column)
+    proof agreeing_entries_spare(@contents, rule, @ledgers[index].entries, cells, column)
     if not rule.reads(column) { continue }
     key = rule.key_in(cells) else continue
     own = cells[rule.to].value else continue
-    if @tallies[index].against(key, own) is some(other) { return (rule.declared, other) }
+    if @ledgers[index].against(key, own) is some(other) { return (rule.declared, other.witness) }
   }
 
   none
