@@ -3,18 +3,18 @@
 
 pub module
 
-import ./core/appeals
-import ./core/changes
-import ./core/conflicts as locks
-import ./core/filling
-import ./core/fills
+import ./core/conflicts/conflicts as locks
+import ./core/filling/filling
+import ./core/filling/fills
 import ./core/promises {
   adds_no_violation, keeps_known_values, lists_gaps, never_guesses, with_fills, has_locked_conflict,
   invents_nothing, is_justified, is_well_formed, keeps_locked_cells, keeps_unconnected_rows,
   lists_changes, misses_no_pair, obeys, obeys_where_unlocked, opposes, reports_conflicts,
   reports_violations,
 }
-import ./core/solver
+import ./core/repairing/appeals/appeals
+import ./core/repairing/changes
+import ./core/repairing/solver
 import ./core/tables
 import ./core/violations
 

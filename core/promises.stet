@@ -1,8 +1,8 @@
 // What the package promises, stated on the caller's own tables and names. Only claims use these,
 // and they call none of the package's code.
 
-import ./changes { Change, Evidence }
-import ./fills { Fill, Gap }
+import ./filling/fills { Fill, Gap }
+import ./repairing/changes { Change, Evidence }
 import ./tables { Cell, Dependency, Table }
 import ./violations { Scope, Violation }
 

@@ -1,6 +1,6 @@
 // A short way to write tables in tests.
 
-import ./grid { Grid }
+import ./repairing/grid/grid { Grid }
 import ./tables { Cell, Dependency, Table }
 
 // Reads a header and rows whose cells are separated by spaces. "?" is unknown, "Ayr!" is locked and

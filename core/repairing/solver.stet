@@ -1,19 +1,19 @@
 // Runs the stages of a repair, and turns their numbers back into text.
 
-import ./appeals { Effort }
-import ./board { Board, Place, clears_clashes, clears_rule, disagree, is_among, touches }
-import ./changes { Change }
-import ./edits { shows, text_obeys }
-import ./evidence { evidence_from, grounds_justify, text_of }
-import ./grid { Grid }
-import ./plans { Plan }
-import ./promises {
+import ../promises {
   comes_before, invents_nothing, is_in_order, is_justified, is_real_change, is_well_formed,
   keeps_locked_cells, keeps_unconnected_rows, lists_changes, obeys_where_unlocked, names_cell,
   position, value_at,
 }
+import ../tables { Rule, Table }
+import ./appeals/appeals { Effort }
+import ./board { Board, Place, clears_clashes, clears_rule, disagree, is_among, touches }
+import ./changes { Change }
+import ./edits { shows, text_obeys }
+import ./evidence { evidence_from, grounds_justify, text_of }
+import ./grid/grid { Grid }
+import ./plans { Plan }
 import ./soundness { agrees_with_all, are_sound_verdicts, gives_way, is_sound_plan }
-import ./tables { Rule, Table }
 import ./vote { Verdict }
 
 pub data Repair {

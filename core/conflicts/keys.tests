@@ -1,4 +1,4 @@
-import ./samples { declare, sample }
+import ../samples { declare, sample }
 
 // The keys for a table that has these rows ten times over.
 fn keys_for(header: Str, rows: [Text], dependencies: Str) -> List<Keys>? {

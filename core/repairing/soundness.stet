@@ -1,7 +1,7 @@
 // What the stages of the search guarantee to each other. Only claims use these.
 
-import ./grid { Grid }
-import ./tables { Rule }
+import ../tables { Rule }
+import ./grid/grid { Grid }
 import ./vote { Verdict }
 
 // If the row keeps all the cells that a rule compares, it has the value that its group settled on,

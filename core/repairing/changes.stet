@@ -1,6 +1,6 @@
 // A change to one cell, and the evidence for it.
 
-import ./tables { Dependency }
+import ../tables { Dependency }
 
 pub data Change {
   row: Size,

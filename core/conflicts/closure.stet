@@ -1,7 +1,7 @@
 // Follows chains of dependencies from a set of columns.
 
-import ./promises { Columns, determines, position }
-import ./tables { Dependency, Rule, Table }
+import ../promises { Columns, determines, position }
+import ../tables { Dependency, Rule, Table }
 
 pub spec fn declared(rules: [Rule]) -> [Dependency] { rules.map(rule => rule.declared) }
 

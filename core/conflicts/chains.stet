@@ -1,10 +1,10 @@
 // Works out the rules that chains of dependencies imply between locked columns.
 
+import ../promises { are_in_conflict, shared_locks }
+import ../tables { Cell, Dependency, Rule, Table, are_other_locks, are_same_lock }
 import ./closure { are_rules_of, declared, determined_by, is_within, leads_to, more_leads_there }
 import ./keys { keys_by_column }
-import ./promises { are_in_conflict, shared_locks }
 import ./suspects { are_suspects }
-import ./tables { Cell, Dependency, Rule, Table, are_other_locks, are_same_lock }
 
 pub spec fn follows_from(input: Table, rules: [Rule], rule: Rule) -> Bool {
   rule.is_resolved_in(input.columns) and leads_to(input, rules, rule.from, rule.to)

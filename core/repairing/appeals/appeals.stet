@@ -7,11 +7,11 @@
 
 part joint_appeals
 
-import ./grid { Grid, Value }
-import ./plans { Objection, Plan, Score }
+import ../grid/grid { Grid, Value }
+import ../plans { Objection, Plan, Score }
+import ../soundness { are_sound_verdicts, is_sound_plan }
+import ../vote { Verdict }
 import ./pools { Pools, are_open }
-import ./soundness { are_sound_verdicts, is_sound_plan }
-import ./vote { Verdict }
 
 // How hard to look for a cheap repair. The dependencies hold in the result whatever this says. Sets
 // of dependencies that share no column are searched apart, and each gets these limits in full.

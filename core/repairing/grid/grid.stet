@@ -2,10 +2,10 @@
 
 part connections, grouping, numbering
 
+import ../../promises { Links, are_linked, breaks, is_locked_at, is_within, value_at }
+import ../../tables { Cell, Dependency, Rule, Table, Trust }
 import ./families { Family, families_of, is_in_a_family }
-import ./promises { Links, are_linked, breaks, is_locked_at, is_within, value_at }
 import ./sheet { Sheet }
-import ./tables { Cell, Dependency, Rule, Table, Trust }
 
 pub type Grid {
   pub readonly input: ProofOnly<Table>,

@@ -6,12 +6,12 @@
 // themselves. A cell only ever goes from unknown to known, so a row that backs a value goes on
 // backing it.
 
-import ./grid {
+import ../ledger { Backing, Entry, Ledger, is_backed }
+import ../tables { Rule }
+import ./grid/grid {
   Grid, Value, is_compared, is_number, key_and_value, key_numbers, key_of, knows_key, number_at,
 }
-import ./ledger { Backing, Entry, Ledger, is_backed }
-import ./sheet { Sheet }
-import ./tables { Rule }
+import ./grid/sheet { Sheet }
 
 pub data Place { row: Size, column: Size }
 

@@ -1,5 +1,5 @@
-import ./grid { Grid }
-import ./samples { declare, sample }
+import ../samples { declare, sample }
+import ./grid/grid { Grid }
 
 test "edits read from the input, and not from each other" {
   // Row 1 takes "x", which is numbered by row 0, after row 0 has lost it.

@@ -1,9 +1,9 @@
 // Looks for two rows that one rule sets against each other, and no earlier rule does. There can be
 // too many pairs to try, so each pair that isn't new rules out all those like it.
 
+import ../promises { locked_value, share_lock, value_at }
+import ../tables { Cell, Rule, Table, are_same_lock, is_known_lock }
 import ./chains { any_opposes }
-import ./promises { locked_value, share_lock, value_at }
-import ./tables { Cell, Rule, Table, are_same_lock, is_known_lock }
 
 // Each row on the left, paired with each row on the right.
 data Pairs { left: List<Size>, right: List<Size> }

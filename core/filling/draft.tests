@@ -1,4 +1,4 @@
-import ./samples { declare, sample }
+import ../samples { declare, sample }
 
 fn draft_of(rows: [Text]) -> Draft {
   input = sample("zip town county", rows)

@@ -4,10 +4,10 @@
 // row in another group, whose verdict it then has to follow too. So a plan pays for its knock-on
 // changes, and leaving a group is often cheaper than agreeing with it.
 
-import ./grid { Grid, Value, key_of }
-import ./promises { is_locked_at }
+import ../promises { is_locked_at }
+import ../tables { Rule }
+import ./grid/grid { Grid, Value, key_of }
 import ./soundness { agrees_with_all, frees_any, gives_way, is_enough, is_sound_plan, may_free }
-import ./tables { Rule }
 import ./vote { Verdict }
 
 // Lower is better. The fields are compared in order, so the later ones only break ties.

@@ -1,8 +1,10 @@
 // Finds the sets of locked columns that a chain of dependencies can start from.
 
+import ../promises {
+  Columns, are_in_conflict, locked_value, locks_differ, share_lock, shared_locks,
+}
+import ../tables { Cell, Rule, Table, is_known_lock }
 import ./closure { are_rules_of, declared, is_closed_under, is_within, leads_to, stays_within }
-import ./promises { Columns, are_in_conflict, locked_value, locks_differ, share_lock, shared_locks }
-import ./tables { Cell, Rule, Table, is_known_lock }
 
 // Sets of columns, none of which holds another.
 type Keys = List<List<Size>>

@@ -1,14 +1,14 @@
 // Turns the board's grounds for a change into text, and shows that they're still true there.
 
+import ../ledger { is_backed, is_support }
+import ../promises {
+  breaks, is_justified, is_true_evidence, is_well_formed, position, says, supports,
+}
+import ../tables { Cell, Rule, Table }
 import ./board { Board, Grounds, Place }
 import ./changes { Change, Evidence }
 import ./edits { shows }
-import ./grid { Value, is_compared, is_number, key_numbers, number_at, stands_for, text_for }
-import ./ledger { is_backed, is_support }
-import ./promises {
-  breaks, is_justified, is_true_evidence, is_well_formed, position, says, supports,
-}
-import ./tables { Cell, Rule, Table }
+import ./grid/grid { Value, is_compared, is_number, key_numbers, number_at, stands_for, text_for }
 
 pub fn text_of(input: Table, column: Size, value: Value) -> Text {
   claim result == text_for(input, column, value)

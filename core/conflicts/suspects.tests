@@ -1,4 +1,4 @@
-import ./samples { declare, sample }
+import ../samples { declare, sample }
 
 fn suspects_in(header: Str, rows: [Text], dependencies: Str) -> List<List<Size>> {
   input = sample(header, rows)

@@ -4,10 +4,10 @@
 // other. If its rows keep their keys, they all have to take one value, and the cheapest is the one
 // with the most weight. That needs no search, however many groups there are.
 
-import ./families { Family }
-import ./grid { Grid, Value }
-import ./plans { Objection, follows_verdicts }
-import ./vote { Verdict }
+import ../grid/families { Family }
+import ../grid/grid { Grid, Value }
+import ../plans { Objection, follows_verdicts }
+import ../vote { Verdict }
 
 pub type Pools {
   grid: read Grid,

@@ -1,7 +1,7 @@
 // What filling returns.
 
-import ./changes { Evidence }
-import ./tables { Dependency, Table }
+import ../repairing/changes { Evidence }
+import ../tables { Dependency, Table }
 
 pub data Filling {
   // The input with the fills made. Every cell keeps its trust.

@@ -1,9 +1,9 @@
 // A table whose unknown cells are being filled, and what its other rows say about them.
 
-import ./changes { Evidence }
-import ./ledger { Backing, Entry, Ledger, is_support }
-import ./promises { breaks, is_offer, says, value_at, with_value }
-import ./tables { Cell, Dependency, Rule, Table }
+import ../ledger { Backing, Entry, Ledger, is_support }
+import ../promises { breaks, is_offer, says, value_at, with_value }
+import ../repairing/changes { Evidence }
+import ../tables { Cell, Dependency, Rule, Table }
 
 pub type Draft {
   pub readonly contents: Table,

@@ -1,6 +1,6 @@
 // Chooses a first value for each group, by a vote among its members.
 
-import ./grid { Grid, Group, Value, disagreement_connects }
+import ./grid/grid { Grid, Group, Value, disagreement_connects }
 import ./soundness { are_sound_verdicts, is_sound_verdict }
 
 // What a group has settled on. A member may keep both its key and its value only if that value is

@@ -1,9 +1,9 @@
 // The only code that writes to the repaired table.
 
+import ../promises { breaks, is_locked_for, obeys_where_unlocked, value_at }
+import ../tables { Rule, Table }
 import ./board { Board, Place, disagree, is_among }
-import ./grid { are_alike, is_covered, number_at, stands_for, text_for }
-import ./promises { breaks, is_locked_for, obeys_where_unlocked, value_at }
-import ./tables { Rule, Table }
+import ./grid/grid { are_alike, is_covered, number_at, stands_for, text_for }
 
 // The table is the board in text, with the input's columns and trust.
 pub spec fn shows(output: Table, board: Board) -> Bool {

@@ -1,16 +1,16 @@
 // Finds the rows whose locked cells can't both be right, by one dependency or through a chain.
 
+import ../promises {
+  are_in_conflict, breaks_in_scope, locked_value, is_between, is_implied, is_real, locks_differ,
+  misses_no_pair, opposes, position, positions, reports_conflicts, share_lock, shared_locks,
+}
+import ../tables { Rule, Table, is_known_lock }
+import ../violations { Violation, has_all_breakers }
 import ./chains { any_opposes, follows_from, is_caught }
 import ./closure { are_rules_of, declared, leads_on, more_leads_there }
 import ./keys { is_subset }
 import ./pairs { has_new_pair }
-import ./promises {
-  are_in_conflict, breaks_in_scope, locked_value, is_between, is_implied, is_real, locks_differ,
-  misses_no_pair, opposes, position, positions, reports_conflicts, share_lock, shared_locks,
-}
 import ./suspects { are_suspects, conflict_in, suspects_by_column }
-import ./tables { Rule, Table, is_known_lock }
-import ./violations { Violation, has_all_breakers }
 
 // Those of the declared rules come first. Each later one sets some new pair against each other.
 pub fn find(input: Table, rules: [Rule]) -> List<Violation> {

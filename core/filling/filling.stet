@@ -5,16 +5,16 @@
 // would have clashed with it. So it's judged once, and then stays in the table where proposals are
 // tried, to stand in the way of later ones. tests/rounds.tests compares this with starting afresh.
 
-import ./agenda { Agenda }
-import ./changes { Evidence }
-import ./draft { Draft, spares }
-import ./fills { Fill, Filling, Gap, GapReason }
-import ./promises {
+import ../promises {
   adds_no_violation, breaks, fills_before, follows, is_gap, is_locked_at, is_well_formed,
   keeps_known_values, keeps_locked_cells, lists_gaps, names_gap, never_guesses, position, value_at,
   with_fills, with_value,
 }
-import ./tables { Dependency, Rule, Table }
+import ../repairing/changes { Evidence }
+import ../tables { Dependency, Rule, Table }
+import ./agenda { Agenda }
+import ./draft { Draft, spares }
+import ./fills { Fill, Filling, Gap, GapReason }
 
 // A value for a cell. The evidence has the value.
 data Proposal { row: Size, column: Size, evidence: Evidence }
