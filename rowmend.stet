@@ -3,9 +3,10 @@
 
 pub module
 
-import ./core/conflicts/conflicts as locks
+import ./core/conflicts/conflicts { find_conflicts }
+import ./core/evidence
 import ./core/filling/filling
-import ./core/filling/fills
+import ./core/filling/results
 import ./core/promises {
   adds_no_violation, keeps_known_values, lists_gaps, never_guesses, with_fills, has_locked_conflict,
   invents_nothing, is_justified, is_well_formed, keeps_locked_cells, keeps_unconnected_rows,
@@ -14,7 +15,7 @@ import ./core/promises {
 }
 import ./core/repairing/appeals/appeals
 import ./core/repairing/changes
-import ./core/repairing/solver
+import ./core/repairing/repairing
 import ./core/tables
 import ./core/violations
 
@@ -26,14 +27,14 @@ pub type InvalidInput = tables.InvalidInput
 pub type Violation = violations.Violation
 pub type Side = violations.Side
 pub type Effort = appeals.Effort
-pub type Repair = solver.Repair
+pub type Repair = changes.Repair
 pub type Change = changes.Change
 pub type ChangeKind = changes.ChangeKind
-pub type Evidence = changes.Evidence
-pub type Filling = fills.Filling
-pub type Fill = fills.Fill
-pub type Gap = fills.Gap
-pub type GapReason = fills.GapReason
+pub type Evidence = evidence.Evidence
+pub type Filling = results.Filling
+pub type Fill = results.Fill
+pub type Gap = results.Gap
+pub type GapReason = results.GapReason
 
 // Locked cells contradict each other. Each conflict lists only locked rows, under a dependency that
 // was declared or that a chain of them implies.
@@ -68,13 +69,13 @@ pub fn repair(input: Table, dependencies: [Dependency], effort: Effort = Effort 
   }
 
   rules = tables.rules_for(input, dependencies)
-  conflicts = locks.find(input, rules)
+  conflicts = find_conflicts(input, rules)
   if not conflicts.is_empty() {
     proof listed_conflict_is_real(input, dependencies, conflicts)
     fail LockedConflicts { conflicts }
   }
 
-  found = solver.solve(input, rules, effort)
+  found = repairing.repair(input, rules, effort)
   prove every dependency in dependencies { obeys(found.repaired, dependency) } by {
     only_conflicts_remain(input, found.repaired, dependency, conflicts)
   }
@@ -118,8 +119,8 @@ pub fn repair_around_conflicts(
   }
 
   rules = tables.rules_for(input, dependencies)
-  found = solver.solve(input, rules, effort)
-  conflicts = locks.find(input, rules)
+  found = repairing.repair(input, rules, effort)
+  conflicts = find_conflicts(input, rules)
   prove every dependency in dependencies {
     misses_no_pair(found.repaired, dependency, conflicts, :all_rows)
   } by {

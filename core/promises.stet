@@ -1,8 +1,9 @@
 // What the package promises, stated on the caller's own tables and names. Only claims use these,
 // and they call none of the package's code.
 
-import ./filling/fills { Fill, Gap }
-import ./repairing/changes { Change, Evidence }
+import ./evidence { Evidence }
+import ./filling/results { Fill, Gap }
+import ./repairing/changes { Change }
 import ./tables { Cell, Dependency, Table }
 import ./violations { Scope, Violation }
 

@@ -13,7 +13,7 @@ import ./pairs { has_new_pair }
 import ./suspects { are_suspects, conflict_in, suspects_by_column }
 
 // Those of the declared rules come first. Each later one sets some new pair against each other.
-pub fn find(input: Table, rules: [Rule]) -> List<Violation> {
+pub fn find_conflicts(input: Table, rules: [Rule]) -> List<Violation> {
   proved require are_rules_of(input, rules)
   claim reports_conflicts(input, declared(rules), result)
 

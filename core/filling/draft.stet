@@ -1,8 +1,8 @@
 // A table whose unknown cells are being filled, and what its other rows say about them.
 
+import ../evidence { Evidence }
 import ../ledger { Backing, Entry, Ledger, is_support }
 import ../promises { breaks, is_offer, says, value_at, with_value }
-import ../repairing/changes { Evidence }
 import ../tables { Cell, Dependency, Rule, Table }
 
 pub type Draft {

@@ -1,20 +1,28 @@
-// Fills the unknown cells that the dependencies settle, in rounds.
+// Fills the unknown cells that the dependencies settle, in rounds. Each round has these steps:
+//
+// 1. agenda.stet says which cells are due, since enough rows have come to offer them a value.
+// 2. `new_proposals` judges each of those alone, by its offers and clashes in draft.stet.
+// 3. `try_together` writes the proposals into a second draft, and keeps those that don't clash.
+// 4. `fill` writes those into the draft of what is known, and tells the agenda.
+//
+// Once a round fills nothing, `gaps_in` lists the cells that are left. results.stet has what the
+// caller gets back.
 //
 // By the rules, a proposal that clashes together with others is made again in every later round,
 // and clashes again. Nothing can dispute it or make it clash alone, since the fill that did so
 // would have clashed with it. So it's judged once, and then stays in the table where proposals are
 // tried, to stand in the way of later ones. tests/rounds.tests compares this with starting afresh.
 
+import ../evidence { Evidence }
 import ../promises {
   adds_no_violation, breaks, fills_before, follows, is_gap, is_locked_at, is_well_formed,
   keeps_known_values, keeps_locked_cells, lists_gaps, names_gap, never_guesses, position, value_at,
   with_fills, with_value,
 }
-import ../repairing/changes { Evidence }
 import ../tables { Dependency, Rule, Table }
 import ./agenda { Agenda }
 import ./draft { Draft, spares }
-import ./fills { Fill, Filling, Gap, GapReason }
+import ./results { Fill, Filling, Gap, GapReason }
 
 // A value for a cell. The evidence has the value.
 data Proposal { row: Size, column: Size, evidence: Evidence }

@@ -1,6 +1,17 @@
-// A change to one cell, and the evidence for it.
+// What a repair returns.
 
-import ../tables { Dependency }
+import ../evidence { Evidence }
+import ../tables { Table }
+
+pub data Repair {
+  // The input with the changes made. Every cell keeps its trust.
+  repaired: Table,
+  // These are in order of row, and then column.
+  changes: List<Change>,
+}
+
+// The total weight of the cells that changed.
+pub fn Repair.cost(self) -> Int { @changes.sum(change => change.cost) }
 
 pub data Change {
   row: Size,
@@ -14,21 +25,6 @@ pub data Change {
   // True if the row lost a tied vote, or could as well have changed another cell. Review these
   // first.
   is_tie: Bool,
-}
-
-// With its old value back, the changed row would have `key` in the dependency's `from` columns, and
-// would disagree with the rows of the repaired table that have that key and `value`.
-//
-// In filling, the unknown cell's row has the key. The support is all the rows that had the key and
-// the value as the round began, and the witness is the earliest of them.
-pub data Evidence {
-  dependency: Dependency,
-  key: List<Text>,
-  value: Text,
-  // One of those rows. If any of them had the value in the input, it's one of them.
-  witness: Size,
-  // How many of those rows had the value in the input. For a replacement, at least one did.
-  support: Size,
 }
 
 pub type ChangeKind =
@@ -60,12 +56,5 @@ Change is Shown {
 
     tie = if @is_tie { " (a tie)" } else { "" }
     "row {@row}, {@column}: \"{@before}\" -> {after}, since {reason}{tie}"
-  }
-}
-
-Evidence is Shown {
-  fn text(self) -> Text {
-    others = if @support > 1 { " and {(@support - 1).with_noun("other", "others")}" } else { "" }
-    "{@dependency.describe(@key)} has {@dependency.to} \"{@value}\" in row {@witness}{others}"
   }
 }

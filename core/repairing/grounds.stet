@@ -1,12 +1,13 @@
 // Turns the board's grounds for a change into text, and shows that they're still true there.
 
+import ../evidence { Evidence }
 import ../ledger { is_backed, is_support }
 import ../promises {
   breaks, is_justified, is_true_evidence, is_well_formed, position, says, supports,
 }
 import ../tables { Cell, Rule, Table }
 import ./board { Board, Grounds, Place }
-import ./changes { Change, Evidence }
+import ./changes { Change }
 import ./edits { shows }
 import ./grid/grid { Value, is_compared, is_number, key_numbers, number_at, stands_for, text_for }
 

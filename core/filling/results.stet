@@ -1,6 +1,6 @@
 // What filling returns.
 
-import ../repairing/changes { Evidence }
+import ../evidence { Evidence }
 import ../tables { Dependency, Table }
 
 pub data Filling {

@@ -1,4 +1,15 @@
-// Runs the stages of a repair, and turns their numbers back into text.
+// Repairs a table, in these steps:
+//
+// 1. grid/ numbers the table's values, sorts its rows into the groups that have to agree, and sorts
+//    its rules into families that share no column.
+// 2. vote.stet gives each group a first verdict, which is the value that it settles on.
+// 3. For each family, plans.stet finds the cells that each row has to give up to follow the
+//    verdicts, and appeals/ changes the verdicts wherever that makes the plans cheaper.
+// 4. board.stet blanks those cells, and then gives a value to each one that it can.
+// 5. edits.stet writes the board into a copy of the table.
+// 6. `changes_in` lists the cells that differ, each with its evidence from grounds.stet.
+//
+// soundness.stet says what steps 2 and 3 guarantee, and changes.stet has what the caller gets back.
 
 import ../promises {
   comes_before, invents_nothing, is_in_order, is_justified, is_real_change, is_well_formed,
@@ -8,25 +19,15 @@ import ../promises {
 import ../tables { Rule, Table }
 import ./appeals/appeals { Effort }
 import ./board { Board, Place, clears_clashes, clears_rule, disagree, is_among, touches }
-import ./changes { Change }
+import ./changes { Change, Repair }
 import ./edits { shows, text_obeys }
-import ./evidence { evidence_from, grounds_justify, text_of }
 import ./grid/grid { Grid }
+import ./grounds { evidence_from, grounds_justify, text_of }
 import ./plans { Plan }
 import ./soundness { agrees_with_all, are_sound_verdicts, gives_way, is_sound_plan }
 import ./vote { Verdict }
 
-pub data Repair {
-  // The input with the changes made. Every cell keeps its trust.
-  repaired: Table,
-  // These are in order of row, and then column.
-  changes: List<Change>,
-}
-
-// The total weight of the cells that changed.
-pub fn Repair.cost(self) -> Int { @changes.sum(change => change.cost) }
-
-pub fn solve(input: Table, rules: [Rule], effort: Effort) -> Repair {
+pub fn repair(input: Table, rules: [Rule], effort: Effort) -> Repair {
   spec dependencies = rules.map(rule => rule.declared)
   proved require is_well_formed(input, dependencies)
   proved require every rule in rules { rule.is_resolved_in(input.columns) }
