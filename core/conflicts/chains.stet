@@ -3,8 +3,7 @@
 import ../promises { are_in_conflict, shared_locks }
 import ../tables { Cell, Dependency, Rule, Table, are_other_locks, are_same_lock }
 import ./closure { are_rules_of, declared, determined_by, is_within, leads_to, more_leads_there }
-import ./keys { keys_by_column }
-import ./suspects { are_suspects }
+import ./keys { Keys }
 
 pub spec fn follows_from(input: Table, rules: [Rule], rule: Rule) -> Bool {
   rule.is_resolved_in(input.columns) and leads_to(input, rules, rule.from, rule.to)
@@ -30,21 +29,16 @@ pub spec fn catches_all(input: Table, rules: [Rule], implied: [Rule], rows: [Siz
   }
 }
 
-// Returns enough implied rules to catch every conflict among these rows.
-pub fn implied_rules(
-  input: Table,
-  rules: [Rule],
-  rows: [Size],
-  suspects: [List<Size>],
-) -> List<Rule> {
-  proved require are_rules_of(input, rules) and every row in rows { row < input.rows.size }
-  proved require are_suspects(input, rules, rows, suspects)
-  claim every rule in result { follows_from(input, rules, rule) }
-  claim catches_all(input, rules, result, rows)
+// Returns a rule for each key of each column.
+pub fn rules_from_keys(input: Table, rules: [Rule], keys: [Keys]) -> List<Rule> {
+  proved require are_rules_of(input, rules)
+  proved require every to, its_keys in keys {
+    every key in its_keys { leads_to(input, rules, key, to) }
+  }
 
-  keys = keys_by_column(input, rules, rows) else {
-    in_any = Set.of(suspects.flat_map(each => each))
-    return rules_between_pairs(input, rules, rows.filter(row => in_any.has(row)))
+  claim every rule in result { follows_from(input, rules, rule) }
+  claim every to, its_keys in keys {
+    every key in its_keys { has_rule_within(result, key, to) }
   }
 
   var found = List<Rule>()
@@ -59,12 +53,12 @@ pub fn implied_rules(
   found
 }
 
-spec fn has_rule_within(rules: [Rule], key: [Size], to: Int) -> Bool {
+pub spec fn has_rule_within(rules: [Rule], key: [Size], to: Int) -> Bool {
   any rule in rules { rule.to == to and is_within(rule.from, key) }
 }
 
 // Where the keys outnumber the rows, it's quicker to compare every two rows than to try every key.
-fn rules_between_pairs(input: Table, rules: [Rule], rows: [Size]) -> List<Rule> {
+pub fn rules_between_pairs(input: Table, rules: [Rule], rows: [Size]) -> List<Rule> {
   proved require are_rules_of(input, rules)
   claim every rule in result { follows_from(input, rules, rule) }
   claim catches_all(input, rules, result, rows)

@@ -1,4 +1,16 @@
-// Finds the rows whose locked cells can't both be right, by one dependency or through a chain.
+// Finds the rows whose locked cells can't both be right, by one dependency or through a chain. Only
+// the rows that have locks take part, in these steps:
+//
+// 1. suspects.stet finds the rows that could be in a conflict. Usually there are none, which ends
+//    the search. Fallback: if a cycle of rules keeps it from settling, it suspects them all.
+// 2. violations.stet lists the conflicts of the declared rules.
+// 3. keys.stet finds the sets of locked columns that lead to each column, and chains.stet makes a
+//    rule of each. Fallback: if those keys would outnumber the rows, chains.stet finds the rules by
+//    comparing every two suspects.
+// 4. Each of those rules has its conflicts listed, from among the suspects. repeats.stet drops the
+//    ones that set no new pair of rows against each other.
+//
+// closure.stet says which columns follow from which, for steps 1 and 3.
 
 import ../promises {
   are_in_conflict, breaks_in_scope, locked_value, is_between, is_implied, is_real, locks_differ,
@@ -6,10 +18,12 @@ import ../promises {
 }
 import ../tables { Rule, Table, is_known_lock }
 import ../violations { Violation, has_all_breakers }
-import ./chains { any_opposes, follows_from, is_caught }
+import ./chains {
+  any_opposes, catches_all, follows_from, is_caught, rules_between_pairs, rules_from_keys,
+}
 import ./closure { are_rules_of, declared, leads_on, more_leads_there }
-import ./keys { is_subset }
-import ./pairs { has_new_pair }
+import ./keys { is_subset, keys_by_column }
+import ./repeats { has_new_pair }
 import ./suspects { are_suspects, conflict_in, suspects_by_column }
 
 // Those of the declared rules come first. Each later one sets some new pair against each other.
@@ -33,7 +47,7 @@ pub fn find_conflicts(input: Table, rules: [Rule]) -> List<Violation> {
     pairs_are_listed(input, rule, found)
   }
 
-  implied = chains.implied_rules(input, rules, rows, suspects)
+  implied = implied_rules(input, rules, rows, suspects)
   for rule in implied {
     invariant are_true(input, rules, found)
 
@@ -46,6 +60,19 @@ pub fn find_conflicts(input: Table, rules: [Rule]) -> List<Violation> {
 
   proof are_all_reported(input, rules, implied, found)
   found
+}
+
+// Returns enough implied rules to catch every conflict among these rows.
+fn implied_rules(input: Table, rules: [Rule], rows: [Size], suspects: [List<Size>]) -> List<Rule> {
+  proved require are_rules_of(input, rules) and every row in rows { row < input.rows.size }
+  proved require are_suspects(input, rules, rows, suspects)
+  claim every rule in result { follows_from(input, rules, rule) }
+  claim catches_all(input, rules, result, rows)
+
+  if keys_by_column(input, rules, rows) is some(keys) { return rules_from_keys(input, rules, keys) }
+
+  in_any = Set.of(suspects.flat_map(each => each))
+  rules_between_pairs(input, rules, rows.filter(row => in_any.has(row)))
 }
 
 // Returns the rule's conflicts that have a pair of rows which no earlier rule sets against each

@@ -7,7 +7,7 @@ import ../tables { Cell, Rule, Table, is_known_lock }
 import ./closure { are_rules_of, declared, is_closed_under, is_within, leads_to, stays_within }
 
 // Sets of columns, none of which holds another.
-type Keys = List<List<Size>>
+pub type Keys = List<List<Size>>
 
 pub spec fn has_key_within(keys: [List<Size>], held: [Int]) -> Bool {
   any key in keys { is_within(key, held) }

@@ -1,5 +1,6 @@
-// Looks for two rows that one rule sets against each other, and no earlier rule does. There can be
-// too many pairs to try, so each pair that isn't new rules out all those like it.
+// Tells whether a conflict only repeats earlier ones. It doesn't if its rule sets two rows against
+// each other, and no earlier rule does. There can be too many pairs to try, so each pair that isn't
+// new rules out all those like it.
 
 import ../promises { locked_value, share_lock, value_at }
 import ../tables { Cell, Rule, Table, are_same_lock, is_known_lock }
