@@ -23,7 +23,7 @@ pub fn Score.plus(self, other: Score) -> Score {
   }
 }
 
-// Says that the row might pay less if this group had settled on `wanted`.
+// A row's wish: it might pay less if this group had settled on `wanted`.
 pub data Objection { group: Size, wanted: Value? }
 
 // The default is the plan of a row that already follows every verdict.

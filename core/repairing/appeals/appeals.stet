@@ -8,10 +8,10 @@
 part joint_appeals
 
 import ../grid/grid { Grid, Value }
-import ../plans { Objection, Plan, Score }
+import ../plans { Plan, Score }
 import ../soundness { are_sound_verdicts, is_sound_plan }
 import ../vote { Verdict }
-import ./pools { Pools, are_open }
+import ./pools { Pools }
 
 // How hard to look for a cheap repair. The dependencies hold in the result whatever this says. Sets
 // of dependencies that share no column are searched apart, and each gets these limits in full.
@@ -32,6 +32,15 @@ pub data Effort {
   joint_group_size: Size = 200,
 }
 
+// Asks for a group's verdict to have this value.
+pub data Motion { group: Size, value: Value? }
+
+pub spec fn are_open(verdicts: [Verdict], motions: [Motion]) -> Bool {
+  every motion in motions {
+    motion.group < verdicts.size and not verdicts[motion.group].is_final
+  }
+}
+
 type Settlement {
   grid: read Grid,
   family: [Size],
@@ -42,12 +51,12 @@ type Settlement {
   plans: List<Plan>,
   // For a group, the rows outside it whose plans have ever read its verdict.
   visitors: Map<Size, Set<Size>> = Map(),
-  // For each row, how many sets of cells its appeals have tried.
-  tries: List<Size>,
   // The groups to hear in the next round.
   due: Set<Size> = Set(),
+  // For each row, how much of `effort.appeal_tries_per_row` is spent.
+  appeal_tries_spent: List<Size>,
   // How much of `effort.joint_tries` is spent.
-  joint_tries: Size = 0,
+  joint_tries_spent: Size = 0,
 }
 
 spec fn Settlement.is_sound(self) -> Bool { @is_sound_but_for([]) }
@@ -84,7 +93,7 @@ pub fn settle(
     effort,
     verdicts: replace(edit verdicts, []),
     plans: List.filled(grid.height, Plan {}),
-    tries: List.filled(grid.height, 0),
+    appeal_tries_spent: List.filled(grid.height, 0),
   }
 
   for row in 0..grid.height {
@@ -163,7 +172,7 @@ fn Settlement.hear(edit self, group: Size) {
   rows = @readers(group)
   for rival in @rivals(group, rows).first_items(@effort.rivals_per_group) {
     if @is_out_of_tries(rows) { return }
-    if @appeal([Objection { group, wanted: rival }], rows) { return }
+    if @appeal([Motion { group, value: rival }], rows) { return }
   }
 }
 
@@ -177,7 +186,7 @@ fn Settlement.readers(self, group: Size) -> List<Size> {
 }
 
 fn Settlement.is_out_of_tries(self, rows: [Size]) -> Bool {
-  rows.any(row => @tries[row] >= @effort.appeal_tries_per_row)
+  rows.any(row => @appeal_tries_spent[row] >= @effort.appeal_tries_per_row)
 }
 
 // The least that another verdict would cost the members that now pay nothing.
@@ -213,8 +222,14 @@ fn Settlement.rivals(self, group: Size, rows: [Size]) -> List<Value?> {
   hopes.keys().sorted_by(value => -hopes[value])
 }
 
+fn Settlement.score_of(self, rows: [Size]) -> Score {
+  var total = Score {}
+  for row in rows { total = total.plus(@plans[row].score) }
+  total
+}
+
 // Tries other values for some groups, and keeps them if the rows do better.
-fn Settlement.appeal(edit self, motions: [Objection], rows: [Size]) -> Bool {
+fn Settlement.appeal(edit self, motions: [Motion], rows: [Size]) -> Bool {
   proved require @is_sound() and are_open(@verdicts, motions)
   proved require every motion in motions {
     every member in @grid.groups[motion.group].members { rows.has(member) }
@@ -224,13 +239,33 @@ fn Settlement.appeal(edit self, motions: [Objection], rows: [Size]) -> Bool {
 
   var surcharge = 0
   for motion in motions {
-    surcharge += @surcharge(motion.group, motion.wanted) else return false
+    surcharge += @surcharge(motion.group, motion.value) else return false
   }
 
-  standing = motions.map(motion => Objection { ..motion, wanted: @verdicts[motion.group].value })
+  old_values = motions.map(motion => @verdicts[motion.group].value)
   @grant(motions)
-  var before = Score {}, after = Score { cost: surcharge }, new_plans = List<Plan>()
-  for row in rows { before = before.plus(@plans[row].score) }
+  if @replan(rows, score_to_beat: @score_of(rows).plus(Score { cost: -surcharge })) { return true }
+
+  for at, motion in motions {
+    invariant @has_finals_of(old @verdicts) and every id, verdict in @verdicts {
+      verdict.value == (old @verdicts)[id].value or any later in motions[at..] { later.group == id }
+    }
+
+    @verdicts[motion.group].value = old_values[at]
+  }
+
+  false
+}
+
+// Plans again for the readers of verdicts that have changed, and counts their tries. If their total
+// score reaches the one to beat, it stops there, keeps the old plans and returns false.
+fn Settlement.replan(edit self, rows: [Size], score_to_beat: Score?) -> Bool {
+  proved require @is_sound_but_for(rows)
+  claim identical(@verdicts, old @verdicts)
+  claim if result { @is_sound() } else { score_to_beat is not none and @plans == old @plans }
+
+  var score = Score {}, new_plans = List<Plan>()
+  new_plans.reserve(rows.size)
   for at, row in rows {
     invariant new_plans.size == at
     invariant every done, each in new_plans {
@@ -238,12 +273,9 @@ fn Settlement.appeal(edit self, motions: [Objection], rows: [Size]) -> Bool {
     }
 
     plan = @plan_for(row)
-    @tries[row] += plan.tries
-    after = after.plus(plan.score)
-    if after >= before {
-      @grant(standing)
-      return false
-    }
+    @appeal_tries_spent[row] += plan.tries
+    score = score.plus(plan.score)
+    if score_to_beat is some(limit) and score >= limit { return false }
 
     new_plans.push(plan)
   }
@@ -263,21 +295,21 @@ fn Settlement.appeal(edit self, motions: [Objection], rows: [Size]) -> Bool {
 }
 
 // Each group that a motion names has a value that one asked for, and nothing else has changed.
-spec fn is_granted(before: [Verdict], after: [Verdict], motions: [Objection]) -> Bool {
+spec fn is_granted(before: [Verdict], after: [Verdict], motions: [Motion]) -> Bool {
   after.size == before.size and every id, verdict in after {
     verdict.is_final == before[id].is_final
       and if any motion in motions { motion.group == id } {
-        any motion in motions { motion.group == id and motion.wanted == verdict.value }
+        any motion in motions { motion.group == id and motion.value == verdict.value }
       } else {
         verdict.value == before[id].value
       }
   }
 }
 
-fn Settlement.grant(edit self, motions: [Objection]) {
+fn Settlement.grant(edit self, motions: [Motion]) {
   claim is_granted(old @verdicts, @verdicts, motions)
 
-  for motion in motions { @verdicts[motion.group].value = motion.wanted }
+  for motion in motions { @verdicts[motion.group].value = motion.value }
 }
 
 // A group with no value has its members blank the cell, which may hide a contradiction further down

@@ -17,6 +17,8 @@ type Joint {
   hope: Int,
 }
 
+fn Settlement.is_out_of_joint_tries(self) -> Bool { @joint_tries_spent >= @effort.joint_tries }
+
 // Returns whether any row's appeal stood.
 fn Settlement.hear_dear_rows(edit self) -> Bool {
   proved require @is_sound()
@@ -25,7 +27,7 @@ fn Settlement.hear_dear_rows(edit self) -> Bool {
   paying = List.filled_by(@plans.size, row => row).filter(row => @plans[row].score.cost > 0)
   var has_won = false
   for row in paying.sorted_by(each => -@plans[each].score.cost) {
-    if @joint_tries >= @effort.joint_tries { break }
+    if @is_out_of_joint_tries() { break }
     joint = Joint { rows: Set.of([row]), hope: @plans[row].score.cost }
     if @appeal_jointly(joint, groups_per_joint_appeal) { has_won = true }
   }
@@ -45,8 +47,8 @@ fn Settlement.appeal_jointly(edit self, joint: Joint, groups_left: Size) -> Bool
   if groups_left == 0 { return false }
 
   for objection in Set.of(joint.rows.keys().flat_map(row => @plans[row].objections)) {
-    Objection { group, wanted } = objection
-    if @joint_tries >= @effort.joint_tries { break }
+    (group, wanted) = (objection.group, objection.wanted)
+    if @is_out_of_joint_tries() { break }
     if @verdicts[group].is_final { continue }
 
     // A row only asks for no value once its group has the row's own, which may take an appeal.
@@ -55,43 +57,36 @@ fn Settlement.appeal_jointly(edit self, joint: Joint, groups_left: Size) -> Bool
     surcharge = @surcharge(group, wanted) else continue
 
     rows = @readers(group)
-    @joint_tries += rows.size
+    @joint_tries_spent += rows.size
     newly_at_stake = rows.sum(row => if joint.rows.has(row) { 0 } else { @plans[row].score.cost })
     hope = joint.hope + newly_at_stake - @sure_loss(group) - surcharge
     if hope <= 0 or @is_out_of_tries(rows) { continue }
 
-    standing = @verdicts[group].value
-    rise = joint.rise + surcharge + @overturn(group, wanted)
+    old_value = @verdicts[group].value
+    rise = joint.rise + surcharge + @overturn(group, wanted, rows)
     overturned = [group] + joint.overturned[..]
     next = Joint { rows: Set.of(rows).union(joint.rows), overturned, rise, hope }
 
     // allow(deep-input): it's no deeper than `groups_per_joint_appeal`.
     if rise < 0 or @appeal_jointly(next, groups_left - 1) { return true }
 
-    _ = @overturn(group, standing)
+    // The group may have gained readers since.
+    _ = @overturn(group, old_value, @readers(group))
   }
 
   false
 }
 
-// Gives a group a value whatever that costs, and returns how much the total rose.
-fn Settlement.overturn(edit self, group: Size, value: Value?) -> Int {
+// Gives a group a value whatever that costs, and returns how much its readers' total rose.
+fn Settlement.overturn(edit self, group: Size, value: Value?, rows: [Size]) -> Int {
   proved require @is_sound() and group < @verdicts.size and not @verdicts[group].is_final
+  proved require every member in @grid.groups[group].members { rows.has(member) }
   claim @is_sound()
   claim @has_finals_of(old @verdicts)
 
   @verdicts[group].value = value
-  var rise = 0
-  rows = @readers(group)
-  for at, row in rows {
-    invariant @is_sound_but_for(rows[at..])
-
-    plan = @plan_for(row)
-    @tries[row] += plan.tries
-    @joint_tries += plan.tries
-    rise += plan.score.cost - @plans[row].score.cost
-    @adopt(row, plan)
-  }
-
-  rise
+  before = @score_of(rows)
+  _ = @replan(rows, score_to_beat: none)
+  @joint_tries_spent += rows.sum(row => @plans[row].tries)
+  @score_of(rows).cost - before.cost
 }

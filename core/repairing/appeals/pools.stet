@@ -6,8 +6,9 @@
 
 import ../grid/families { Family }
 import ../grid/grid { Grid, Value }
-import ../plans { Objection, follows_verdicts }
+import ../plans { follows_verdicts }
 import ../vote { Verdict }
+import ./appeals { Motion, are_open }
 
 pub type Pools {
   grid: read Grid,
@@ -82,28 +83,22 @@ fn heaviest_value(grid: Grid, rows: [Size], column: Size) -> Value? {
   grid.row(best[0])[column]
 }
 
-pub spec fn are_open(verdicts: [Verdict], motions: [Objection]) -> Bool {
-  every motion in motions {
-    motion.group < verdicts.size and not verdicts[motion.group].is_final
-  }
-}
-
 // Returns what has to change in these verdicts: for each pool alone, and then for all together. The
 // first help where the table has other faults too. The last is what bounds the cost.
-pub fn Pools.motions(self, verdicts: [Verdict]) -> List<List<Objection>> {
+pub fn Pools.motions(self, verdicts: [Verdict]) -> List<List<Motion>> {
   claim every motions in result { are_open(verdicts, motions) }
 
   if @pool_of.is_empty() { return [] }
 
-  var all = List<Objection>(), by_pool = Map<Size, List<Objection>>()
+  var all = List<Motion>(), by_pool = Map<Size, List<Motion>>()
   for group, wanted in @wanted {
     invariant are_open(verdicts, all)
       and every _, motions in by_pool { are_open(verdicts, motions) }
 
     if verdicts[group].is_final or verdicts[group].value == wanted { continue }
-    all.push(Objection { group, wanted })
+    all.push(Motion { group, value: wanted })
     for pool in @pools_served_by(group) {
-      by_pool.get_or_insert(pool, []).push(Objection { group, wanted })
+      by_pool.get_or_insert(pool, []).push(Motion { group, value: wanted })
     }
   }
 
