@@ -13,8 +13,8 @@ import ./core/promises {
   lists_changes, misses_no_pair, obeys, obeys_where_unlocked, opposes, reports_conflicts,
   reports_violations,
 }
-import ./core/repairing/appeals/appeals
 import ./core/repairing/changes
+import ./core/repairing/effort
 import ./core/repairing/repairing
 import ./core/tables
 import ./core/violations
@@ -26,7 +26,7 @@ pub type Dependency = tables.Dependency
 pub type InvalidInput = tables.InvalidInput
 pub type Violation = violations.Violation
 pub type Side = violations.Side
-pub type Effort = appeals.Effort
+pub type Effort = effort.Effort
 pub type Repair = changes.Repair
 pub type Change = changes.Change
 pub type ChangeKind = changes.ChangeKind

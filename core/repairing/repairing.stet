@@ -17,10 +17,11 @@ import ../promises {
   position, value_at,
 }
 import ../tables { Rule, Table }
-import ./appeals/appeals { Effort }
+import ./appeals/appeals
 import ./board { Board, Place, clears_clashes, clears_rule, disagree, is_among, touches }
 import ./changes { Change, Repair }
 import ./edits { shows, text_obeys }
+import ./effort { Effort }
 import ./grid/grid { Grid }
 import ./grounds { evidence_from, grounds_justify, text_of }
 import ./plans { Plan }

@@ -19,7 +19,7 @@ type Joint {
 
 fn Settlement.is_out_of_joint_tries(self) -> Bool { @joint_tries_spent >= @effort.joint_tries }
 
-// Returns whether any row's appeal stood.
+// Tries a joint appeal for each row that pays, the dearest first. Returns whether any stood.
 fn Settlement.hear_dear_rows(edit self) -> Bool {
   proved require @is_sound()
   claim @is_sound()

@@ -4,13 +4,9 @@
 // other. If its rows keep their keys, they all have to take one value, and the cheapest is the one
 // with the most weight. That needs no search, however many groups there are.
 
-import ../grid/families { Family }
-import ../grid/grid { Grid, Value }
-import ../plans { follows_verdicts }
-import ../vote { Verdict }
-import ./appeals { Motion, are_open }
+part of appeals
 
-pub type Pools {
+type Pools {
   grid: read Grid,
   // The family's rules whose `to` column determines no other.
   last_rules: List<Size>,
@@ -20,8 +16,25 @@ pub type Pools {
   pool_of: Map<Size, Size> = Map(),
 }
 
+// Returns whether any appeal stood. No limit applies, so that no repair costs more than correcting
+// one column would. Each group is only in a few of these appeals.
+fn Settlement.hear_pools(edit self, pools: Pools) -> Bool {
+  proved require @is_sound()
+  claim @is_sound()
+
+  var has_won = false
+  for motions in pools.motions(@verdicts) {
+    invariant @is_sound() and @has_finals_of(old @verdicts)
+
+    rows = Set.of(motions.flat_map(motion => @readers(motion.group))).keys()
+    if @appeal(motions, rows) { has_won = true }
+  }
+
+  has_won
+}
+
 // The verdicts have to be those of the vote.
-pub fn Pools.new(grid: Grid, family: Family, votes: [Verdict]) -> Pools {
+fn Pools.new(grid: Grid, family: Family, votes: [Verdict]) -> Pools {
   from grid
 
   keys = Set.of(family.flat_map(rule => grid.rules[rule].from))
@@ -85,7 +98,7 @@ fn heaviest_value(grid: Grid, rows: [Size], column: Size) -> Value? {
 
 // Returns what has to change in these verdicts: for each pool alone, and then for all together. The
 // first help where the table has other faults too. The last is what bounds the cost.
-pub fn Pools.motions(self, verdicts: [Verdict]) -> List<List<Motion>> {
+fn Pools.motions(self, verdicts: [Verdict]) -> List<List<Motion>> {
   claim every motions in result { are_open(verdicts, motions) }
 
   if @pool_of.is_empty() { return [] }
