@@ -52,8 +52,8 @@ fn Pools.new(grid: Grid, family: Family, votes: [Verdict]) -> Pools {
       }
 
       // A row with a wrong key would join groups that have nothing to do with each other.
-      pools.gather(first, column, rules, row => {
-        not replace(edit is_seen[row], true) and follows_verdicts(grid, key_rules, votes, row)
+      pools.gather(first, column, rules, edit is_seen, may_link: row => {
+        follows_verdicts(grid, key_rules, votes, row)
       })
     }
   }
@@ -61,14 +61,24 @@ fn Pools.new(grid: Grid, family: Family, votes: [Verdict]) -> Pools {
   pools
 }
 
-// Adds the pool of a group. `admit` says whether a row is new, and may link its groups.
-fn Pools.gather(edit self, first: Size, column: Size, rules: [Size], admit: fn(Size) -> Bool) {
+// Adds the pool of a group, by way of the rows that may link their groups. It marks each row that
+// it comes to, and skips those that are marked.
+fn Pools.gather(
+  edit self,
+  first: Size,
+  column: Size,
+  rules: [Size],
+  edit is_seen: List<Bool>,
+  may_link: fn(Size) -> Bool,
+) {
   var groups: List<Size> = [first], rows = List<Size>(), done = 0
   @pool_of[first] = first
   while groups.get(done) is some(group) {
     done += 1
     for member in @grid.groups[group].members {
-      if not admit(member) { continue }
+      if is_seen[member] { continue }
+      is_seen[member] = true
+      if not may_link(member) { continue }
       rows.push(member)
       for rule in rules {
         next = @grid.group_of(member, rule) else continue
