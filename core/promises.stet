@@ -301,7 +301,7 @@ pub spec fn are_linked(columns: [Text], dependency: Dependency, a: [Cell], b: [C
 pub spec data Links { count: Int }
 
 // A chain of at most this many links leads from the row to one that breaks a dependency.
-pub spec fn is_within(
+pub spec fn reaches_violation(
   subject: Table,
   dependencies: [Dependency],
   cells: [Cell],
@@ -314,13 +314,13 @@ pub spec fn is_within(
       breaks(subject.columns, dependency, cells, other)
         or (links > 0
           and are_linked(subject.columns, dependency, cells, other)
-          and is_within(subject, dependencies, other, links - 1))
+          and reaches_violation(subject, dependencies, other, links - 1))
     }
   }
 }
 
 pub spec fn is_connected(subject: Table, dependencies: [Dependency], cells: [Cell]) -> Bool {
-  any links: Links { is_within(subject, dependencies, cells, links.count) }
+  any links: Links { reaches_violation(subject, dependencies, cells, links.count) }
 }
 
 pub spec fn keeps_unconnected_rows(

@@ -90,15 +90,21 @@ pub fn violations_of(input: Table, rule: Rule, scope: Scope, among: [Size]) -> L
   found
 }
 
-type Sides = Map<Text, List<Size>>
+type RowsByValue = Map<Text, List<Size>>
 
-spec fn names_all(violation: Violation, sides: Sides) -> Bool {
+spec fn names_all(violation: Violation, sides: RowsByValue) -> Bool {
   every _, members in sides {
     every row in members { names_row(violation, row) }
   }
 }
 
-fn violation_at(input: Table, rule: Rule, scope: Scope, key: [Text], sides: Sides) -> Violation {
+fn violation_at(
+  input: Table,
+  rule: Rule,
+  scope: Scope,
+  key: [Text],
+  sides: RowsByValue,
+) -> Violation {
   proved require rule.is_resolved_in(input.columns) and sides.size > 1
   proved require every value, members in sides {
     is_side(input.rows, rule, scope, key, value, members)
@@ -136,7 +142,12 @@ spec fn is_side(
 }
 
 // The row is listed under its key and its value.
-spec fn is_filed(groups: Map<List<Text>, Sides>, rule: Rule, cells: [Cell], row: Size) -> Bool {
+spec fn is_filed(
+  groups: Map<List<Text>, RowsByValue>,
+  rule: Rule,
+  cells: [Cell],
+  row: Size,
+) -> Bool {
   groups.get(rule.key(cells)) is some(sides)
     and value_at(cells, rule.to) is some(value)
     and sides.get(value) is some(members)
@@ -148,7 +159,7 @@ fn sides_by_key(
   rule: Rule,
   scope: Scope,
   among: [Size],
-) -> Map<List<Text>, Sides> {
+) -> Map<List<Text>, RowsByValue> {
   claim every key, sides in result {
     every value, members in sides { is_side(rows, rule, scope, key, value, members) }
   }
@@ -158,7 +169,7 @@ fn sides_by_key(
       and if is_counted(rule, scope, rows[row]) { is_filed(result, rule, rows[row], row) }
   }
 
-  var groups = Map<List<Text>, Sides>()
+  var groups = Map<List<Text>, RowsByValue>()
   for at, row in among {
     invariant every each, sides in groups {
       every text, members in sides { is_side(rows, rule, scope, each, text, members) }

@@ -45,7 +45,7 @@ pub fn fill(input: Table, rules: [Rule], enough_rows: Size) -> Filling {
   var fills = List<Fill>(), round: Size = 1
   loop {
     // What is known stays part of what was tried, so a value that fits there does no harm here.
-    invariant known.rules == rules and is_within(known, tried)
+    invariant known.rules == rules and is_contained_in(known, tried)
     invariant every each in fills { each.round < round }
 
     proposals = new_proposals(known, tried, agenda.take_due(), enough_rows)
@@ -84,7 +84,7 @@ pub spec fn is_harmless(input: Table, rules: [Rule], output: Table) -> Bool {
     and every rule in rules { adds_no_violation(input, rule.declared, output) }
 }
 
-spec fn is_within(smaller: Draft, larger: Draft) -> Bool {
+spec fn is_contained_in(smaller: Draft, larger: Draft) -> Bool {
   smaller.rules == larger.rules
     and smaller.contents.columns == larger.contents.columns
     and keeps_known_values(smaller.contents.rows, larger.contents.rows)
@@ -100,13 +100,13 @@ proof fn fit_is_harmless(
   column: Size,
   value: Text,
 ) {
-  require is_harmless(input, before.rules, before.contents) and is_within(before, tried)
+  require is_harmless(input, before.rules, before.contents) and is_contained_in(before, tried)
   require tried.fits(row, column, value) and not is_locked_at(input.rows[row], column)
   require after.rules == before.rules and after.contents.columns == input.columns
   require after.contents.rows == with_value(before.contents.rows, row, column, value)
-  claim is_harmless(input, after.rules, after.contents) and is_within(after, tried)
+  claim is_harmless(input, after.rules, after.contents) and is_contained_in(after, tried)
 
-  prove is_within(after, tried)
+  prove is_contained_in(after, tried)
   prove every rule in after.rules {
     every a, one in after.contents.rows {
       every b, other in after.contents.rows {
@@ -158,7 +158,7 @@ fn new_proposals(
   cells: [(Size, Size)],
   enough_rows: Size,
 ) -> List<Proposal> {
-  proved require is_within(known, tried)
+  proved require is_contained_in(known, tried)
   claim every each in result {
     is_proposed(known, each.row, each.column, enough_rows, each.evidence)
   }
@@ -175,7 +175,7 @@ fn new_proposals(
 
 // Writes all the proposals, and returns those that then don't clash.
 fn try_together(edit tried: Draft, proposals: [Proposal]) -> List<Proposal> {
-  claim is_within(old tried, tried)
+  claim is_contained_in(old tried, tried)
   claim every each in result {
     proposals.has(each) and tried.fits(each.row, each.column, each.evidence.value)
   }

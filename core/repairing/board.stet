@@ -22,7 +22,7 @@ pub type Board {
   pub readonly grid: read Grid,
   pub readonly freed: ProofOnly<List<Place>>,
   pub readonly values: Sheet<Value?>,
-  // One for each rule.
+  // One for each rule. Only locked rows can give a key a second value.
   pub readonly ledgers: List<Ledger<Value>>,
   // The rule that supplied each new value.
   suppliers: Map<Place, Size> = Map(),

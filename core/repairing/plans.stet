@@ -6,6 +6,7 @@
 
 import ../promises { is_locked_at }
 import ../tables { Rule }
+import ./grid/families { Family }
 import ./grid/grid { Grid, Value, key_of }
 import ./soundness { agrees_with_all, frees_any, gives_way, is_enough, is_sound_plan, may_free }
 import ./vote { Verdict }
@@ -44,7 +45,7 @@ pub data Plan {
 // That is never worse than correcting the cells that lost, if that upsets nothing else.
 pub fn plan_row(
   grid: Grid,
-  family: [Size],
+  family: Family,
   verdicts: [Verdict],
   row: Size,
   max_tries: Size,
@@ -58,10 +59,11 @@ pub fn plan_row(
   take search.plan
 }
 
-pub fn follows_verdicts(grid: Grid, family: [Size], verdicts: [Verdict], row: Size) -> Bool {
-  claim result == agrees_with_all(grid, family, verdicts, row)
+// The rules are given by position, and may be just some of a family's.
+pub fn follows_verdicts(grid: Grid, rules: [Size], verdicts: [Verdict], row: Size) -> Bool {
+  claim result == agrees_with_all(grid, rules, verdicts, row)
 
-  for index in family {
+  for index in rules {
     group = grid.group_of(row, index) else continue
     if verdicts[group].value != grid.row(row)[grid.rules[index].to] { return false }
   }
@@ -71,7 +73,7 @@ pub fn follows_verdicts(grid: Grid, family: [Size], verdicts: [Verdict], row: Si
 
 type Search {
   grid: read Grid,
-  family: [Size],
+  family: read Family,
   verdicts: [Verdict],
   row: Size,
   plan: Plan = Plan {},
@@ -181,7 +183,7 @@ fn Search.note_tie(edit self, rival: Attempt) {
 }
 
 // The row as an attempt would leave it.
-type Draft {
+type TrialRow {
   values: List<Value?>,
   // One for each freed cell that has a new value.
   origins: Map<Size, Origin> = Map(),
@@ -190,7 +192,7 @@ type Draft {
 // The group that dictated a new value, and the kept cells that the value was derived from.
 type Origin { group: Size, kept: List<Size> }
 
-spec fn Draft.keeps_the_rest(self, grid: Grid, row: Size, freed: [Size]) -> Bool {
+spec fn TrialRow.keeps_the_rest(self, grid: Grid, row: Size, freed: [Size]) -> Bool {
   (every column, _ in @origins { freed.has(column) }) and every column, value in @values {
     freed.has(column) or (row < grid.height and value == grid.number(row, column))
   }
@@ -205,33 +207,33 @@ fn Search.follow(edit self, attempt: Attempt) -> Outcome {
   }
 
   @plan.tries += 1
-  var draft = Draft { values: copy @grid.row(@row) }
+  var trial = TrialRow { values: copy @grid.row(@row) }
   for column in attempt.freed {
-    invariant draft.keeps_the_rest(@grid, @row, attempt.freed)
+    invariant trial.keeps_the_rest(@grid, @row, attempt.freed)
 
-    draft.values[column] = none
+    trial.values[column] = none
   }
 
   var has_news = true
   while has_news {
-    invariant draft.keeps_the_rest(@grid, @row, attempt.freed)
+    invariant trial.keeps_the_rest(@grid, @row, attempt.freed)
     invariant has_news or is_enough(@grid, @family, @verdicts, @row, attempt.freed)
 
     has_news = false
     for at, index in @family {
-      invariant draft.keeps_the_rest(@grid, @row, attempt.freed)
+      invariant trial.keeps_the_rest(@grid, @row, attempt.freed)
       invariant every done in @family[..at] {
         gives_way(@grid, @verdicts, @row, attempt.freed, done)
       }
 
       rule = @grid.rules[index]
-      group = @group_for(index, attempt, draft) else continue
-      if draft.values[rule.to] is some(value) {
+      group = @group_for(index, attempt, trial) else continue
+      if trial.values[rule.to] is some(value) {
         if @verdicts[group].value == value { continue }
         @plan.objections.push_unique(Objection { group, wanted: value })
 
         // If two groups want different values in one cell, either could give way.
-        if draft.origins.get(rule.to) is some(origin) {
+        if trial.origins.get(rule.to) is some(origin) {
           @plan.objections.push_unique(Objection {
             group: origin.group,
             wanted: @verdicts[group].value,
@@ -239,22 +241,22 @@ fn Search.follow(edit self, attempt: Attempt) -> Outcome {
         }
 
         // If locked cells alone are to blame, nothing in this row can help.
-        culprits = @culprits(rule, draft)
+        culprits = @culprits(rule, trial)
         if not culprits.is_empty() { return :clashes(culprits) }
       } else if attempt.freed.has(rule.to) and @dictated_by(group) is some(value) {
-        draft.values[rule.to] = value
-        draft.origins[rule.to] = Origin { group, kept: draft.kept_cells_behind(rule.from) }
+        trial.values[rule.to] = value
+        trial.origins[rule.to] = Origin { group, kept: trial.kept_cells_behind(rule.from) }
         has_news = true
       }
     }
   }
 
-  unknowns = attempt.freed.count(column => draft.values[column] is none)
+  unknowns = attempt.freed.count(column => trial.values[column] is none)
   :fits(Score { cost: attempt.cost, unknowns, changes: attempt.freed.size })
 }
 
-// Returns the group that has the draft's key for a rule.
-fn Search.group_for(edit self, index: Size, attempt: Attempt, draft: Draft) -> Size? {
+// Returns the group that has the trial's key for a rule.
+fn Search.group_for(edit self, index: Size, attempt: Attempt, trial: TrialRow) -> Size? {
   claim if not frees_any(@grid.rules[index], attempt.freed) {
     result == @grid.group_at(@row, index)
   }
@@ -262,7 +264,7 @@ fn Search.group_for(edit self, index: Size, attempt: Attempt, draft: Draft) -> S
   rule = @grid.rules[index]
   if not rule.from.any(column => attempt.freed.has(column)) { return @grid.group_of(@row, index) }
 
-  group = try @grid.group_with_key(index, try key_of(rule, draft.values))
+  group = try @grid.group_with_key(index, try key_of(rule, trial.values))
   if group != @grid.group_of(@row, index) { @plan.visited.push_unique(group) }
   group
 }
@@ -285,20 +287,20 @@ fn Search.dictated_by(edit self, group: Size) -> Value? {
 }
 
 // The `to` cell comes first, so that the greedy finish would rather correct a row than move it.
-fn Search.culprits(self, rule: Rule, draft: Draft) -> List<Culprit> {
+fn Search.culprits(self, rule: Rule, trial: TrialRow) -> List<Culprit> {
   claim every culprit in result { @grid.may_change(@row, culprit.column) }
   claim if result.is_empty() {
     every column in [rule.to] + rule.from {
-      draft.origins.has(column)
+      trial.origins.has(column)
         or (@row < @grid.height and is_locked_at(@grid.input.rows[@row], column))
     }
   }
 
-  draft.kept_cells_behind([rule.to] + rule.from)
+  trial.kept_cells_behind([rule.to] + rule.from)
     .filter_map(column => Culprit { column, weight: try @grid.weight(@row, column) })
 }
 
-fn Draft.kept_cells_behind(self, columns: [Size]) -> List<Size> {
+fn TrialRow.kept_cells_behind(self, columns: [Size]) -> List<Size> {
   claim every column in columns { @origins.has(column) or result.has(column) }
 
   var kept = List<Size>()

@@ -22,6 +22,7 @@ import ./board { Board, Place, clears_clashes, clears_rule, disagree, is_among, 
 import ./changes { Change, Repair }
 import ./edits { shows, text_obeys }
 import ./effort { Effort }
+import ./grid/families { Family }
 import ./grid/grid { Grid }
 import ./grounds { evidence_from, grounds_justify, text_of }
 import ./plans { Plan }
@@ -176,7 +177,7 @@ fn freed_cells(plans: [Plan]) -> List<Place> {
   freed
 }
 
-spec fn clears_family(grid: Grid, family: [Size], freed: [Place]) -> Bool {
+spec fn clears_family(grid: Grid, family: Family, freed: [Place]) -> Bool {
   every index in family {
     if index < grid.rules.size { clears_rule(grid, grid.rules[index], freed) }
   }
@@ -185,7 +186,7 @@ spec fn clears_family(grid: Grid, family: [Size], freed: [Place]) -> Bool {
 // Two rows that keep their cells and disagree are in one group, and can't both follow its verdict.
 proof fn plans_clear_clashes(
   grid: Grid,
-  family: [Size],
+  family: Family,
   verdicts: [Verdict],
   plans: [Plan],
   freed: [Place],

@@ -1,6 +1,7 @@
 // What the stages of the search guarantee to each other. Only claims use these.
 
 import ../tables { Rule }
+import ./grid/families { Family }
 import ./grid/grid { Grid }
 import ./vote { Verdict }
 
@@ -29,8 +30,8 @@ pub spec fn frees_any(rule: Rule, freed: [Size]) -> Bool {
   any column in freed { column == rule.to or rule.from.has(column) }
 }
 
-pub spec fn agrees_with_all(grid: Grid, family: [Size], verdicts: [Verdict], row: Size) -> Bool {
-  every index in family {
+pub spec fn agrees_with_all(grid: Grid, rules: [Size], verdicts: [Verdict], row: Size) -> Bool {
+  every index in rules {
     if grid.group_at(row, index) is some(group) { agrees(grid, verdicts, row, group) }
   }
 }
@@ -41,7 +42,7 @@ pub spec fn may_free(grid: Grid, row: Size, freed: [Size]) -> Bool {
 
 pub spec fn is_enough(
   grid: Grid,
-  family: [Size],
+  family: Family,
   verdicts: [Verdict],
   row: Size,
   freed: [Size],
@@ -52,7 +53,7 @@ pub spec fn is_enough(
 // The row gives up enough, nothing that is locked, and nothing at all if it already agrees.
 pub spec fn is_sound_plan(
   grid: Grid,
-  family: [Size],
+  family: Family,
   verdicts: [Verdict],
   row: Size,
   freed: [Size],

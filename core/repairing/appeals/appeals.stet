@@ -24,7 +24,7 @@ import ../vote { Verdict }
 // Improves the verdicts of one family's groups, and returns each row's plan for following them.
 pub fn settle(
   grid: Grid,
-  family: [Size],
+  family: Family,
   edit verdicts: List<Verdict>,
   effort: Effort,
 ) -> List<Plan> {

@@ -5,7 +5,7 @@ part of appeals
 
 type Settlement {
   grid: read Grid,
-  family: [Size],
+  family: read Family,
   effort: Effort,
   // One for each group.
   verdicts: List<Verdict>,

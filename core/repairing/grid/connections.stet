@@ -1,4 +1,4 @@
-// Finds the rows that a repair may touch.
+// Finds the groups that are connected to a violation, whose verdicts a repair may change.
 
 part of grid
 
@@ -28,7 +28,7 @@ pub spec fn Grid.are_connected(self, is_reached: [Bool]) -> Bool {
   }
 }
 
-fn Grid.mark_connected(self, family: [Size], edit is_reached: List<Bool>) {
+fn Grid.mark_connected(self, family: Family, edit is_reached: List<Bool>) {
   proved require @are_connected(is_reached)
   claim @are_connected(is_reached)
 
@@ -112,17 +112,17 @@ proof fn link_connects(
   }
 
   prove every links: Links {
-    if is_within(input, dependencies, input.rows[b], links.count) {
+    if reaches_violation(input, dependencies, input.rows[b], links.count) {
       promises.is_connected(input, dependencies, input.rows[a])
     }
   } by {
-    prove is_within(input, dependencies, input.rows[b], max(links.count, 0))
+    prove reaches_violation(input, dependencies, input.rows[b], max(links.count, 0))
     chain_connects(input, dependencies, input.rows[a], Links { count: max(links.count, 0) + 1 })
   }
 }
 
 proof fn chain_connects(input: Table, dependencies: [Dependency], cells: [Cell], links: Links) {
-  require is_within(input, dependencies, cells, links.count)
+  require reaches_violation(input, dependencies, cells, links.count)
   claim promises.is_connected(input, dependencies, cells)
 }
 

@@ -2,7 +2,7 @@
 
 part connections, grouping, numbering
 
-import ../../promises { Links, are_linked, breaks, is_locked_at, is_within, value_at }
+import ../../promises { Links, are_linked, breaks, is_locked_at, reaches_violation, value_at }
 import ../../tables { Cell, Dependency, Rule, Table, Trust }
 import ./families { Family, families_of, is_in_a_family }
 import ./sheet { Sheet }
@@ -70,8 +70,8 @@ pub fn Grid.new(input: Table, all_rules: [Rule]) -> Grid {
   }
 }
 
-// Leaves out the rules that can't be broken, and the repeats. An appeal changes one verdict, so it
-// could never win against a rule that is there twice.
+// Leaves out the rules that can't be broken, and the repeats. A repeat would give each group a
+// twin, and an appeal could only win by changing both.
 fn distinct(rules: [Rule]) -> List<Rule> {
   claim every rule in result { rules.has(rule) }
   claim every rule in rules { is_covered(rule, result) }
