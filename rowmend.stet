@@ -16,6 +16,7 @@ import ./core/promises {
 import ./core/repairing/changes
 import ./core/repairing/effort
 import ./core/repairing/repairing
+import ./core/rules { rules_for }
 import ./core/tables
 import ./core/violations
 
@@ -68,7 +69,7 @@ pub fn repair(input: Table, dependencies: [Dependency], effort: Effort = Effort 
     every change in result.changes { is_justified(input, dependencies, result.repaired, change) }
   }
 
-  rules = tables.rules_for(input, dependencies)
+  rules = rules_for(input, dependencies)
   conflicts = find_conflicts(input, rules)
   if not conflicts.is_empty() {
     proof listed_conflict_is_real(input, dependencies, conflicts)
@@ -118,7 +119,7 @@ pub fn repair_around_conflicts(
     }
   }
 
-  rules = tables.rules_for(input, dependencies)
+  rules = rules_for(input, dependencies)
   found = repairing.repair(input, rules, effort)
   conflicts = find_conflicts(input, rules)
   prove every dependency in dependencies {
@@ -136,7 +137,7 @@ pub fn find_violations(input: Table, dependencies: [Dependency]) -> List<Violati
   claim succeeds == is_well_formed(input, dependencies)
   claim if succeeds { reports_violations(input, dependencies, result, :all_rows) }
 
-  violations.find(input, tables.rules_for(input, dependencies), :all_rows)
+  violations.find(input, rules_for(input, dependencies), :all_rows)
 }
 
 // Fills the unknown cells that the dependencies settle, and returns the filled copy, the fills and
@@ -158,7 +159,7 @@ pub fn fill_unknowns(input: Table, dependencies: [Dependency], enough_rows: Size
 
   claim if succeeds { lists_gaps(result.filled, dependencies, result.gaps) }
 
-  filling.fill(input, tables.rules_for(input, dependencies), enough_rows)
+  filling.fill(input, rules_for(input, dependencies), enough_rows)
 }
 
 // Rows that still disagree are locked, so they disagreed in the input, and are among its conflicts.

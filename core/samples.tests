@@ -1,6 +1,7 @@
 // A short way to write tables in tests.
 
 import ./repairing/grid/grid { Grid }
+import ./rules { rules_for }
 import ./tables { Cell, Dependency, Table }
 
 // Reads a header and rows whose cells are separated by spaces. "?" is unknown, "Ayr!" is locked and
@@ -32,5 +33,5 @@ pub fn declare(text: Str) -> List<Dependency> {
 
 pub fn sample_grid(header: Str, rows: [Text], dependencies: Str) -> Grid {
   input = sample(header, rows)
-  Grid.new(input, tables.rules_for(input, declare(dependencies)))
+  Grid.new(input, rules_for(input, declare(dependencies)))
 }

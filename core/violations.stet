@@ -1,7 +1,8 @@
 // Finds the rows that break a dependency.
 
 import ./promises { breaks_in_scope, is_real, misses_no_pair, names_pair, names_row, value_at }
-import ./tables { Cell, Dependency, Rule, Table }
+import ./rules { Rule }
+import ./tables { Cell, Dependency, Table }
 
 // Rows that have the same `key` in a dependency's `from` columns, and differ in its `to` column.
 // There are at least two sides, in the order of their first rows.

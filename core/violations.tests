@@ -1,7 +1,8 @@
+import ./rules { rules_for }
 import ./samples { declare, sample }
 
 fn found(input: Table, dependencies: Str, scope: Scope = :all_rows) -> List<Text> {
-  find(input, tables.rules_for(input, declare(dependencies)), scope).map(each => "{each}")
+  find(input, rules_for(input, declare(dependencies)), scope).map(each => "{each}")
 }
 
 test "a violation lists the rows on each side" {

@@ -1,9 +1,11 @@
 // Works out the rules that chains of dependencies imply between locked columns.
 
 import ../promises { are_in_conflict, shared_locks }
-import ../tables { Cell, Dependency, Rule, Table, are_other_locks, are_same_lock }
+import ../rules { Rule }
+import ../tables { Cell, Dependency, Table }
 import ./closure { are_rules_of, declared, determined_by, is_within, leads_to, more_leads_there }
 import ./keys { Keys }
+import ./locks { are_other_locks, are_same_lock, sets_against }
 
 pub spec fn follows_from(input: Table, rules: [Rule], rule: Rule) -> Bool {
   rule.is_resolved_in(input.columns) and leads_to(input, rules, rule.from, rule.to)
@@ -71,7 +73,7 @@ pub fn rules_between_pairs(input: Table, rules: [Rule], rows: [Size]) -> List<Ru
       invariant every other in rows[..next] { is_caught(input, rules, found.keys(), row, other) }
 
       b = input.rows[partner]
-      if rules.any(rule => rule.sets_against(a, b)) { continue }
+      if rules.any(rule => sets_against(rule, a, b)) { continue }
       if rule_between(input, rules, a, b) is some(rule) { found.add(rule) }
     }
 

@@ -1,7 +1,8 @@
 // Follows chains of dependencies from a set of columns.
 
 import ../promises { Columns, determines, position }
-import ../tables { Dependency, Rule, Table }
+import ../rules { Rule }
+import ../tables { Dependency, Table }
 
 pub spec fn declared(rules: [Rule]) -> [Dependency] { rules.map(rule => rule.declared) }
 

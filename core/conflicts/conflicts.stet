@@ -10,19 +10,22 @@
 // 4. Each of those rules has its conflicts listed, from among the suspects. repeats.stet drops the
 //    ones that set no new pair of rows against each other.
 //
-// closure.stet says which columns follow from which, for steps 1 and 3.
+// closure.stet says which columns follow from which, for steps 1 and 3, and locks.stet compares
+// locked cells.
 
 import ../promises {
   are_in_conflict, breaks_in_scope, locked_value, is_between, is_implied, is_real, locks_differ,
   misses_no_pair, opposes, position, positions, reports_conflicts, share_lock, shared_locks,
 }
-import ../tables { Rule, Table, is_known_lock }
+import ../rules { Rule }
+import ../tables { Table }
 import ../violations { Violation, has_all_breakers }
 import ./chains {
   any_opposes, catches_all, follows_from, is_caught, rules_between_pairs, rules_from_keys,
 }
 import ./closure { are_rules_of, declared, leads_on, more_leads_there }
 import ./keys { is_subset, keys_by_column }
+import ./locks { is_known_lock }
 import ./repeats { has_new_pair }
 import ./suspects { are_suspects, conflict_in, suspects_by_column }
 

@@ -3,8 +3,10 @@
 import ../promises {
   Columns, are_in_conflict, locked_value, locks_differ, share_lock, shared_locks,
 }
-import ../tables { Cell, Rule, Table, is_known_lock }
+import ../rules { Rule }
+import ../tables { Cell, Table }
 import ./closure { are_rules_of, declared, is_closed_under, is_within, leads_to, stays_within }
+import ./locks { is_known_lock }
 
 // Sets of columns, none of which holds another.
 pub type Keys = List<List<Size>>

@@ -1,9 +1,10 @@
+import ../rules { rules_for }
 import ../samples { declare, sample }
 
 // The keys for a table that has these rows ten times over.
 fn keys_for(header: Str, rows: [Text], dependencies: Str) -> List<Keys>? {
   input = sample(header, List.filled_by(10 * rows.size, at => rows[at % rows.size]))
-  rules = tables.rules_for(input, declare(dependencies))
+  rules = rules_for(input, declare(dependencies))
   keys_by_column(input, rules, List<Size>.filled_by(input.rows.size, row => row))
 }
 

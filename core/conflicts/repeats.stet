@@ -3,8 +3,10 @@
 // new rules out all those like it.
 
 import ../promises { locked_value, share_lock, value_at }
-import ../tables { Cell, Rule, Table, are_same_lock, is_known_lock }
+import ../rules { Rule }
+import ../tables { Cell, Table }
 import ./chains { any_opposes }
+import ./locks { are_same_lock, is_known_lock, sets_against }
 
 // Each row on the left, paired with each row on the right.
 data Pairs { left: List<Size>, right: List<Size> }
@@ -39,7 +41,7 @@ pub fn has_new_pair(input: Table, earlier: [Rule], rule: Rule, rows: [Size]) -> 
     if a[rule.to].value == b[rule.to].value {
       waiting.append(pairs.without_value(input, rule.to, a[rule.to].value))
     } else {
-      breached = earlier.first_where(each => each.sets_against(a, b)) else return true
+      breached = earlier.first_where(each => sets_against(each, a, b)) else return true
       waiting.append(pairs.without_conflict(input, breached, a))
     }
   }

@@ -1,8 +1,9 @@
+import ../rules { rules_for }
 import ../samples { declare, sample }
 
 fn suspects_in(header: Str, rows: [Text], dependencies: Str) -> List<List<Size>> {
   input = sample(header, rows)
-  rules = tables.rules_for(input, declare(dependencies))
+  rules = rules_for(input, declare(dependencies))
   suspects_by_column(input, rules, List<Size>.filled_by(rows.size, row => row))
 }
 
@@ -25,7 +26,7 @@ test "rows whose contradiction takes three to show are suspects" {
 }
 
 test "a rule comes after those that determine its key" {
-  rules = tables.rules_for(sample("a b c d", []), declare("c > d, b > c, a > b"))
+  rules = rules_for(sample("a b c d", []), declare("c > d, b > c, a > b"))
   expect in_chain_order(4, rules) == rules.reversed()
 }
 

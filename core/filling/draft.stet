@@ -3,7 +3,8 @@
 import ../evidence { Evidence }
 import ../ledger { Backing, Entry, Ledger, is_support }
 import ../promises { breaks, is_offer, says, value_at, with_value }
-import ../tables { Cell, Dependency, Rule, Table }
+import ../rules { Rule }
+import ../tables { Cell, Dependency, Table }
 
 pub type Draft {
   pub readonly contents: Table,

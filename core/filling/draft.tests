@@ -1,8 +1,9 @@
+import ../rules { rules_for }
 import ../samples { declare, sample }
 
 fn draft_of(rows: [Text]) -> Draft {
   input = sample("zip town county", rows)
-  Draft.new(input, tables.rules_for(input, declare("zip > town, town > county")))
+  Draft.new(input, rules_for(input, declare("zip > town, town > county")))
 }
 
 fn Draft.offer_lines(self, row: Size, column: Size) -> List<Text> {

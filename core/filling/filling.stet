@@ -19,7 +19,8 @@ import ../promises {
   keeps_known_values, keeps_locked_cells, lists_gaps, names_gap, never_guesses, position, value_at,
   with_fills, with_value,
 }
-import ../tables { Dependency, Rule, Table }
+import ../rules { Rule }
+import ../tables { Dependency, Table }
 import ./agenda { Agenda }
 import ./draft { Draft, spares }
 import ./results { Fill, Filling, Gap, GapReason }

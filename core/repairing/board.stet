@@ -7,7 +7,7 @@
 // backing it.
 
 import ../ledger { Backing, Entry, Ledger, is_backed }
-import ../tables { Rule }
+import ../rules { Rule }
 import ./grid/grid {
   Grid, Value, is_compared, is_number, key_and_value, key_numbers, key_of, knows_key, number_at,
 }

@@ -1,7 +1,8 @@
 // The only code that writes to the repaired table.
 
 import ../promises { breaks, is_locked_for, obeys_where_unlocked, value_at }
-import ../tables { Rule, Table }
+import ../rules { Rule }
+import ../tables { Table }
 import ./board { Board, Place, disagree, is_among }
 import ./grid/grid { are_alike, is_covered, number_at, stands_for, text_for }
 

@@ -5,7 +5,8 @@ import ../ledger { is_backed, is_support }
 import ../promises {
   breaks, is_justified, is_true_evidence, is_well_formed, position, says, supports,
 }
-import ../tables { Cell, Rule, Table }
+import ../rules { Rule }
+import ../tables { Cell, Table }
 import ./board { Board, Grounds, Place }
 import ./changes { Change }
 import ./edits { shows }

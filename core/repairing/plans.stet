@@ -5,7 +5,7 @@
 // changes, and leaving a group is often cheaper than agreeing with it.
 
 import ../promises { is_locked_at }
-import ../tables { Rule }
+import ../rules { Rule }
 import ./grid/families { Family }
 import ./grid/grid { Grid, Value, key_of }
 import ./soundness { agrees_with_all, frees_any, gives_way, is_enough, is_sound_plan, may_free }

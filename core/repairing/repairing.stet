@@ -16,7 +16,8 @@ import ../promises {
   keeps_locked_cells, keeps_unconnected_rows, lists_changes, obeys_where_unlocked, names_cell,
   position, value_at,
 }
-import ../tables { Rule, Table }
+import ../rules { Rule }
+import ../tables { Table }
 import ./appeals/appeals
 import ./board { Board, Place, clears_clashes, clears_rule, disagree, is_among, touches }
 import ./changes { Change, Repair }

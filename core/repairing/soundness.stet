@@ -1,6 +1,6 @@
 // What the stages of the search guarantee to each other. Only claims use these.
 
-import ../tables { Rule }
+import ../rules { Rule }
 import ./grid/families { Family }
 import ./grid/grid { Grid }
 import ./vote { Verdict }

@@ -1,7 +1,7 @@
 // Sorts rules into families, each of which is repaired by a search of its own.
 
 import graph
-import ../../tables { Rule }
+import ../../rules { Rule }
 
 // The positions of rules that share columns, directly or through each other. No change that's made
 // for one family can matter to another.

@@ -3,7 +3,8 @@
 part connections, grouping, numbering
 
 import ../../promises { Links, are_linked, breaks, is_locked_at, reaches_violation, value_at }
-import ../../tables { Cell, Dependency, Rule, Table, Trust }
+import ../../rules { Rule }
+import ../../tables { Cell, Dependency, Table, Trust }
 import ./families { Family, families_of, is_in_a_family }
 import ./sheet { Sheet }
 
