@@ -4,7 +4,8 @@ import ../promises { breaks, is_locked_for, obeys_where_unlocked, value_at }
 import ../rules { Rule }
 import ../tables { Table }
 import ./board { Board, Place, disagree, is_among }
-import ./grid/grid { are_alike, is_covered, number_at, stands_for, text_for }
+import ./grid/distinct { are_alike, is_covered }
+import ./grid/grid { number_at, stands_for, text_for }
 
 // The table is the board in text, with the input's columns and trust.
 pub spec fn shows(output: Table, board: Board) -> Bool {

@@ -9,7 +9,8 @@
 // 5. edits.stet writes the board into a copy of the table.
 // 6. `changes_in` lists the cells that differ, each with its evidence from grounds.stet.
 //
-// soundness.stet says what steps 2 and 3 guarantee, and changes.stet has what the caller gets back.
+// For steps 2 and 3, costs.stet prices the choices, and soundness.stet says what they guarantee.
+// effort.stet has the limits on step 3, and changes.stet has what the caller gets back.
 
 import ../promises {
   comes_before, invents_nothing, is_in_order, is_justified, is_real_change, is_well_formed,

@@ -1,5 +1,6 @@
 // Chooses a first value for each group, by a vote among its members.
 
+import ./costs { cost_of_losing }
 import ./grid/grid { Grid, Group, Value, disagreement_connects }
 import ./soundness { are_sound_verdicts, is_sound_verdict }
 
@@ -53,7 +54,7 @@ fn count_votes(grid: Grid, group: Group) -> Verdict {
   var tallies = Map<Value, Tally>()
   for member in group.members {
     edit tally = tallies.get_or_insert(grid.value_in(group, member), Tally {})
-    tally.cost_of_losing += grid.cost_of_losing(group, member) else panic("no member is locked")
+    tally.cost_of_losing += cost_of_losing(grid, group, member) else panic("no member is locked")
     tally.rows += 1
     match grid.weight(member, grid.rules[group.rule].to) {
       some(weight) => tally.weight += weight

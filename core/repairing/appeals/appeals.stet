@@ -14,6 +14,7 @@
 
 part joint_appeals, motions, pool_appeals, settlement, single_appeals
 
+import ../costs { cost_of_hidden, cost_of_losing }
 import ../effort { Effort }
 import ../grid/families { Family }
 import ../grid/grid { Grid, Value }

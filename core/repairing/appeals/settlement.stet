@@ -120,7 +120,7 @@ fn Settlement.sure_loss(self, group: Size) -> Int {
   var total = 0
   for member in heard.members {
     if not @plans[member].freed.is_empty() { continue }
-    total += @grid.cost_of_losing(heard, member) else panic("a locked member's group is final")
+    total += cost_of_losing(@grid, heard, member) else panic("a locked member's group is final")
   }
 
   total
@@ -132,6 +132,6 @@ fn Settlement.sure_loss(self, group: Size) -> Int {
 fn Settlement.surcharge(self, group: Size, value: Value?) -> Int? {
   was_blank = @verdicts[group].value is none
   if was_blank == (value is none) { return 0 }
-  cost = try @grid.cost_of_hidden(@grid.groups[group])
+  cost = try cost_of_hidden(@grid, @grid.groups[group])
   if was_blank { -cost } else { cost }
 }

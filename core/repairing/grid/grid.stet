@@ -5,6 +5,7 @@ part connections, grouping, numbering
 import ../../promises { Links, are_linked, breaks, is_locked_at, reaches_violation, value_at }
 import ../../rules { Rule }
 import ../../tables { Cell, Dependency, Table, Trust }
+import ./distinct { distinct_rules, is_covered }
 import ./families { Family, families_of, is_in_a_family }
 import ./sheet { Sheet }
 
@@ -44,7 +45,7 @@ pub fn Grid.new(input: Table, all_rules: [Rule]) -> Grid {
   claim result.input == input and result.dependencies == all_rules.map(rule => rule.declared)
   claim every rule in all_rules { is_covered(rule, result.rules) }
 
-  rules = distinct(all_rules)
+  rules = distinct_rules(all_rules)
   values = number_cells(input)
   var groups = List<Group>(), groupings = List<Grouping>()
   for index, rule in rules {
@@ -69,40 +70,6 @@ pub fn Grid.new(input: Table, all_rules: [Rule]) -> Grid {
     trusts: trusts_in(input),
     groupings,
   }
-}
-
-// Leaves out the rules that can't be broken, and the repeats. A repeat would give each group a
-// twin, and an appeal could only win by changing both.
-fn distinct(rules: [Rule]) -> List<Rule> {
-  claim every rule in result { rules.has(rule) }
-  claim every rule in rules { is_covered(rule, result) }
-
-  var kept = List<Rule>()
-  for rule in rules {
-    if not rule.from.has(rule.to) and not kept.any(other => is_repeat(rule, other)) {
-      kept.push(rule)
-    }
-  }
-
-  kept
-}
-
-fn is_repeat(a: Rule, b: Rule) -> Bool {
-  claim result == are_alike(a, b)
-
-  a.to == b.to
-    and a.from.all(column => b.from.has(column))
-    and b.from.all(column => a.from.has(column))
-}
-
-pub spec fn are_alike(a: Rule, b: Rule) -> Bool {
-  a.to == b.to
-    and (every column in a.from { b.from.has(column) })
-    and every column in b.from { a.from.has(column) }
-}
-
-pub spec fn is_covered(rule: Rule, kept: [Rule]) -> Bool {
-  rule.from.has(rule.to) or any other in kept { are_alike(rule, other) }
 }
 
 fn trusts_in(input: Table) -> Sheet<Trust> {
@@ -171,61 +138,4 @@ pub fn Grid.common_value(self, group: Group, members: [Size]) -> Value? {
 
   first = @value_in(group, members[0])
   if members.all(member => @value_in(group, member) == first) { first } else { none }
-}
-
-// The least that a member pays if its group settles on another value. It can change the `to` cell,
-// or leave the group by changing a cell of the key. Returns none if all of those are locked.
-pub fn Grid.cost_of_losing(self, group: Group, member: Size) -> Int? {
-  rule = @rules[group.rule]
-  var least = @weight(member, rule.to)
-  for column in rule.from {
-    weight = @weight(member, column) else continue
-    least = min(weight, least else weight)
-  }
-
-  least
-}
-
-// Members that give up the `to` cell and keep their key may differ in a column that it helps to
-// determine, and the unknown then hides that. Returns what it would cost to mend those
-// contradictions, or none if locks forbid it.
-pub fn Grid.cost_of_hidden(self, group: Group) -> Int? {
-  rule = @rules[group.rule]
-  staying =
-    group.members.filter(member => @weight(member, rule.to) == @cost_of_losing(group, member))
-  var total = 0
-  for next in @rules {
-    if not next.from.has(rule.to) { continue }
-
-    // Most groups agree, and this saves sorting them into sides.
-    if staying.all(member => @row(member)[next.to] == @row(staying[0])[next.to]) { continue }
-
-    others = next.from.filter(column => column != rule.to)
-    key = rule.from[..] + others[..]
-    compared = staying.filter(member => {
-      @row(member)[next.to] is not none and others.all(column => @row(member)[column] is not none)
-    })
-
-    for _, members in compared.group_by(member => others.map(column => @row(member)[column])) {
-      total += try @cost_of_agreeing(members, key, next.to)
-    }
-  }
-
-  total
-}
-
-// What it costs for all but one side to give up the `to` cell, or else a cell of the key.
-fn Grid.cost_of_agreeing(self, rows: [Size], key: [Size], to: Size) -> Int? {
-  columns = [to] + key
-  var costs = List<Int>(), locked_sides = 0
-  for _, side in rows.group_by(row => @row(row)[to]) {
-    ways = side.filter_map(row => columns.filter_map(column => @weight(row, column)).min())
-    if ways.size == side.size { costs.push(ways.sum()) } else { locked_sides += 1 }
-  }
-
-  match locked_sides {
-    0 => costs.sum() - (costs.max() else panic("there is a row"))
-    1 => costs.sum()
-    else => none
-  }
 }
