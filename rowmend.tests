@@ -1,4 +1,6 @@
-import ./core/samples { declare, sample }
+// Examples of repairs. The other tests of the package's calls are in tests/.
+
+import ./tests/helpers/samples { declare, sample }
 
 const chain = "zip > town, town > county"
 
@@ -122,92 +124,6 @@ test "a weight for a column or a row leaves its locks, and one for a cell unlock
 test "locked values can differ if a row can leave the group" {
   expect repair_towns(["1! Ayr! N", "1 Rye! N"]).changes.map(change => change.kind())
     == [:moved_out]
-}
-
-test "conflicts among locked cells are reported" {
-  input = sample("zip town county", ["1! Ayr! N", "1! Rye! N", "1! Ayr N", "2 Ely E", "2 Ely W"])
-  (found, conflicts) = repair_around_conflicts(input, declare(chain))
-  expect "{LockedConflicts { conflicts }}"
-    == `locked cells conflict: zip "1" has town "Ayr" in row 0 but "Rye" in row 1`
-  expect found.changes.map(change => (change.row, change.kind()))
-    == [(2, :withheld), (4, :corrected)]
-  expect find_violations(found.repaired, declare(chain)) == conflicts
-  expect repair(input, declare(chain)) fails LockedConflicts { conflicts }
-}
-
-// What `repair` says as it fails, or none if it succeeds.
-fn refusal(header: Str, rows: [Text], dependencies: Str) -> Text? {
-  _ = repair(sample(header, rows), declare(dependencies)) catch LockedConflicts(conflicts) {
-    return "{conflicts}"
-  }
-
-  none
-}
-
-const two_counties = `locked cells conflict: zip "1" has county "N" in row 0 but "S" in row 1`
-
-test "locked cells conflict through a chain, whatever is between them" {
-  (first, second) = each(("Ayr", "Ayr"), ("Ayr", "Rye"), ("?!", "?!"))
-  expect refusal("zip town county", ["1! {first} N!", "1! {second} S!"], chain) == two_counties
-}
-
-test "violations are only of declared dependencies" {
-  expect find_violations(sample("zip town county", ["1! ?! N!", "1! ?! S!"]), declare(chain)) == []
-}
-
-test "a conflict through a chain is listed, and the table is repaired around it" {
-  rows: List<Text> = ["1! Ayr N!", "1! Ayr S!", "2 Ely E", "2 Ely E", "2 Elly E"]
-  (found, conflicts) = repair_around_conflicts(sample("zip town county", rows), declare(chain))
-  expect "{LockedConflicts { conflicts }}" == two_counties
-  expect found.changes.map(change => "{change.row} {change.column} {change.after else "?"}")
-    == ["1 town ?", "4 town Ely"]
-}
-
-test "a conflict may span a longer chain" {
-  rows: List<Text> = ["1! Ayr N W!", "1! Ayr N E!"]
-  expect refusal("zip town county region", rows, "{chain}, county > region")
-    == `locked cells conflict: zip "1" has region "W" in row 0 but "E" in row 1`
-}
-
-test "a chain may start from several columns, if all are locked" {
-  header = "zip town street route"
-  dependencies = "zip > town, town street > route"
-  expect refusal(header, ["1! Ayr Elm! a!", "1! Ayr Elm! b!"], dependencies)
-    == `locked cells conflict: zip "1" with street "Elm" has route "a" in row 0 but "b" in row 1`
-  expect repair(sample(header, ["1! Ayr Elm! a!", "1! Ayr Elm b!"]), declare(dependencies)).cost()
-    == 1
-}
-
-test "a chain's key is named in the table's order" {
-  rows: List<Text> = ["Elm! 1! Ayr a!", "Elm! 1! Ayr b!"]
-  expect refusal("street zip town route", rows, "zip > town, town street > route")
-    == `locked cells conflict: street "Elm" with zip "1" has route "a" in row 0 but "b" in row 1`
-}
-
-test "a dependency that is declared twice has its violations and conflicts listed twice" {
-  rows: List<Text> = ["1! Ayr!", "1! Rye!"]
-  twice = "zip > town, zip > town"
-  line = `zip "1" has town "Ayr" in row 0 but "Rye" in row 1`
-  violations = find_violations(sample("zip town", rows), declare(twice))
-  expect violations.size == 2 and violations[0] == violations[1]
-  expect refusal("zip town", rows, twice) == "locked cells conflict: {line}; {line}"
-}
-
-test "a chain adds no conflict between rows that a declared dependency sets against each other" {
-  expect refusal("zip town county", ["1! Ayr! N!", "1! Rye! S!"], chain)
-    == `locked cells conflict: zip "1" has town "Ayr" in row 0 but "Rye" in row 1`
-  expect refusal("zip town county", ["1! Ayr N!", "1! Ayr S!"], "{chain}, zip > county")
-    == two_counties
-}
-
-test "a chain only starts from the same locked value" {
-  expect repair_towns(["1! Ayr N!", each("2! Ayr S!", "1 Ayr S!")]).cost() == 1
-}
-
-test "a contradiction that takes three rows to show isn't reported" {
-  rows: List<Text> = ["p! a Ann N!", "p! e! Ann N", "q e! Ann S!"]
-  dependencies = "phone > name, email > name, name > county"
-  expect refusal("phone email name county", rows, dependencies) is none
 }
 
 test "declaring what a chain implies keeps an unknown from hiding its contradiction" {

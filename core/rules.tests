@@ -1,4 +1,4 @@
-import ./samples { declare, sample }
+import ../tests/helpers/samples { declare, sample }
 
 fn towns() -> Table { sample("zip town", ["1 Ayr"]) }
 

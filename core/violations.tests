@@ -1,5 +1,5 @@
+import ../tests/helpers/samples { declare, sample }
 import ./rules { rules_for }
-import ./samples { declare, sample }
 
 fn found(input: Table, dependencies: Str, scope: Scope = :all_rows) -> List<Text> {
   find(input, rules_for(input, declare(dependencies)), scope).map(each => "{each}")

@@ -2,9 +2,9 @@
 
 import random
 import rowmend { Dependency, Effort, Table }
-import ../core/samples { declare, sample }
-import ./cheapest
-import ./model { Case }
+import ./helpers/cheapest
+import ./helpers/model { Case }
+import ./helpers/samples { declare, sample }
 
 const chain = "zip > town, town > county"
 

@@ -1,7 +1,7 @@
-// Examples of filling.
+// Examples of filling. filling_model.tests tries it on random tables.
 
 import rowmend { Evidence, Fill, Filling, Gap, InvalidInput }
-import ../core/samples { declare, sample }
+import ./helpers/samples { declare, sample }
 
 const chain = "zip > town, town > county"
 const contacts = "phone > name, email > name"

@@ -2,8 +2,8 @@
 
 import random
 import rowmend { Cell, Dependency, Table }
-import ../core/samples { declare, sample }
-import ./model { Case, column_of, random_case }
+import ./helpers/model { Case, column_of, random_case }
+import ./helpers/samples { declare, sample }
 
 const columns: List<Text> = ["zip", "town", "county"]
 const usual_marks: List<Text> = ["", "N/A", "-"]

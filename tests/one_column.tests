@@ -2,8 +2,8 @@
 
 import random
 import rowmend { Cell, Dependency, Effort, Table, Trust }
-import ../core/samples { declare, sample }
-import ./model { Case }
+import ./helpers/model { Case }
+import ./helpers/samples { declare, sample }
 
 const triangle = "zip > town, town > county, zip > county"
 

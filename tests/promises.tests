@@ -1,7 +1,7 @@
-// Holds repairs of random tables to each rule in NOTES.md.
+// Holds repairs of random tables to NOTES.md's rules on what a repair returns.
 
 import rowmend { Change, Dependency, Effort, LockedConflicts, Table, Violation }
-import ./model { Case, Clash, cell_at, clashes, column_of }
+import ./helpers/model { Case, Clash, cell_at, clashes, column_of }
 
 fn pairs_in(violations: [Violation]) -> Set<Clash> {
   var pairs = Set<Clash>()

@@ -2,8 +2,8 @@
 
 import random
 import rowmend { Cell, Dependency, Effort, Repair, Table }
-import ../core/samples { declare, sample }
-import ./model
+import ./helpers/model
+import ./helpers/samples { declare, sample }
 
 // Pairs of columns, each under its own code -> name. The last row has every name in capitals.
 fn parts(pairs: Size, code: Str) -> (Table, List<Dependency>) {

@@ -1,5 +1,5 @@
+import ../../tests/helpers/samples { declare, sample }
 import ../rules { rules_for }
-import ../samples { declare, sample }
 
 // The keys for a table that has these rows ten times over.
 fn keys_for(header: Str, rows: [Text], dependencies: Str) -> List<Keys>? {

@@ -1,5 +1,5 @@
+import ../../tests/helpers/samples { declare, sample }
 import ../rules { rules_for }
-import ../samples { declare, sample }
 
 fn suspects_in(header: Str, rows: [Text], dependencies: Str) -> List<List<Size>> {
   input = sample(header, rows)

@@ -1,5 +1,5 @@
+import ../../tests/helpers/samples { declare, sample }
 import ../rules { rules_for }
-import ../samples { declare, sample }
 
 fn draft_of(rows: [Text]) -> Draft {
   input = sample("zip town county", rows)

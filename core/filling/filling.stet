@@ -11,7 +11,8 @@
 // By the rules, a proposal that clashes together with others is made again in every later round,
 // and clashes again. Nothing can dispute it or make it clash alone, since the fill that did so
 // would have clashed with it. So it's judged once, and then stays in the table where proposals are
-// tried, to stand in the way of later ones. tests/rounds.tests compares this with starting afresh.
+// tried, to stand in the way of later ones. tests/filling_model.tests compares this with starting
+// afresh.
 
 import ../evidence { Evidence }
 import ../promises {

@@ -1,4 +1,4 @@
-import ../samples { sample_grid }
+import ../../tests/helpers/samples { sample_grid }
 
 const chain = "zip > town, town > county"
 

@@ -1,4 +1,4 @@
-import ../samples { sample_grid }
+import ../../tests/helpers/samples { sample_grid }
 
 test "losing costs the cheapest cell that isn't locked" {
   grid = sample_grid("zip town", ["1*2 Ayr*7", "1! Ayr*7", "1*9 Ayr!", "1! Ayr!"], "zip > town")

@@ -1,5 +1,5 @@
+import ../../tests/helpers/samples { declare, sample }
 import ../rules { rules_for }
-import ../samples { declare, sample }
 import ./grid/grid { Grid }
 
 test "edits read from the input, and not from each other" {

@@ -1,4 +1,4 @@
-import ../samples { sample_grid }
+import ../../tests/helpers/samples { sample_grid }
 
 // Plans a row that comes after six others, which agree on two towns.
 fn plan_for(row: Str, dependencies: Str, max_tries: Size = 100) -> Plan {

@@ -1,4 +1,4 @@
-import ../samples { sample_grid }
+import ../../tests/helpers/samples { sample_grid }
 
 // A value in these verdicts is the number of the first row that has it.
 fn first_verdict(rows: [Text]) -> Verdict {

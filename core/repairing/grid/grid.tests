@@ -1,4 +1,4 @@
-import ../../samples { sample_grid }
+import ../../../tests/helpers/samples { sample_grid }
 
 test "a value is numbered by its first row" {
   grid = sample_grid("a b", ["x y", "y ?", "x y"], "a > b")

@@ -1,8 +1,8 @@
 // A short way to write tables in tests.
 
-import ./repairing/grid/grid { Grid }
-import ./rules { rules_for }
-import ./tables { Cell, Dependency, Table }
+import ../../core/repairing/grid/grid { Grid }
+import ../../core/rules { rules_for }
+import ../../core/tables { Cell, Dependency, Table }
 
 // Reads a header and rows whose cells are separated by spaces. "?" is unknown, "Ayr!" is locked and
 // "Ayr*5" has a weight of 5.
