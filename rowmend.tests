@@ -1,8 +1,6 @@
 // Examples of repairs. The other tests of the package's calls are in tests/.
 
-import ./tests/helpers/samples { declare, sample }
-
-const chain = "zip > town, town > county"
+import ./tests/helpers/samples { chain, contacts, declare, sample }
 
 fn lines(found: Repair) -> List<Text> { found.changes.map(change => "{change}") }
 
@@ -67,7 +65,7 @@ test "a tie is flagged after an appeal has ruled out a third value" {
 
 test "a tie is flagged whichever dependency the evidence names" {
   input = sample("phone email name", ["p e Ann*2", "p*2 e Bob*2"])
-  dependencies = declare(each("phone > name, email > name", "email > name, phone > name"))
+  dependencies = declare(each(contacts, "email > name, phone > name"))
   expect repair(input, dependencies).changes.map(change => change.is_tie) == [true]
 }
 

@@ -4,9 +4,7 @@
 import random
 import rowmend { Cell, Dependency, Effort, LockedConflicts, Side, Table, Trust, Violation }
 import ./helpers/model { Case, locked_value }
-import ./helpers/samples { declare, sample }
-
-const chain = "zip > town, town > county"
+import ./helpers/samples { brief_changes, chain, contacts, declare, sample }
 
 test "conflicts among locked cells are reported" {
   input = sample("zip town county", ["1! Ayr! N", "1! Rye! N", "1! Ayr N", "2 Ely E", "2 Ely W"])
@@ -47,8 +45,7 @@ test "a conflict through a chain is listed, and the table is repaired around it"
   (found, conflicts) =
     rowmend.repair_around_conflicts(sample("zip town county", rows), declare(chain))
   expect "{LockedConflicts { conflicts }}" == two_counties
-  expect found.changes.map(change => "{change.row} {change.column} {change.after else "?"}")
-    == ["1 town ?", "4 town Ely"]
+  expect brief_changes(found) == ["1 town ?", "4 town Ely"]
 }
 
 test "a conflict may span a longer chain" {
@@ -96,7 +93,7 @@ test "a chain only starts from the same locked value" {
 
 test "a contradiction that takes three rows to show isn't reported" {
   rows: List<Text> = ["p! a Ann N!", "p! e! Ann N", "q e! Ann S!"]
-  dependencies = "phone > name, email > name, name > county"
+  dependencies = "{contacts}, name > county"
   expect refusal("phone email name county", rows, dependencies) is none
 }
 

@@ -4,13 +4,10 @@ import random
 import rowmend { Dependency, Effort, Table }
 import ./helpers/cheapest
 import ./helpers/model { Case }
-import ./helpers/samples { declare, sample }
-
-const chain = "zip > town, town > county"
+import ./helpers/samples { brief_changes, chain, contacts, declare, sample }
 
 fn changed(input: Table, dependencies: Str, effort: Effort = Effort {}) -> List<Text> {
-  rowmend.repair(input, declare(dependencies), effort).changes
-    .map(change => "{change.row} {change.column} {change.after else "?"}")
+  brief_changes(rowmend.repair(input, declare(dependencies), effort))
 }
 
 test "a group gives way if that is cheaper than what its vote would upset" {
@@ -30,29 +27,27 @@ test "a row that two groups pull apart can bring one of them round to the other'
   rows: List<Text> = ["p1*2 e1*20 Ann*2", "p1*20 e2*20 Bob*1", "p2*20 e2*20 Cy*20"]
 
   // This costs 3. Row 0 isn't named Cy, since no row with its phone had that name in the input.
-  expect changed(sample("phone email name", rows), "phone > name, email > name")
-    == ["0 name ?", "1 name Cy"]
+  expect changed(sample("phone email name", rows), contacts) == ["0 name ?", "1 name Cy"]
 }
 
 // A name determines a title, so that its groups aren't pooled, and only a joint appeal can help.
-const contacts = "phone > name, email > name, name > title"
+const titled = "{contacts}, name > title"
 
 fn untitled(rows: [Text]) -> Table { sample("phone email name title", rows.map(row => "{row} ?")) }
 
 test "two groups give way together if neither would gain alone" {
   // Both groups' votes go to Ann, since Bob's rows could leave either one for 4.
   input = untitled(["p1*9 e1*9 Ann*5", "p1*2 e1*2 Bob*9", "p1*2 e1*2 Bob*9"])
-  expect changed(input, contacts, Effort { joint_tries: 0 }).size == 4
-  expect changed(input, contacts, Effort { joint_group_size: 2 }).size == 4
-  expect changed(input, contacts) == ["0 name Bob"]
-  expect changed(input, "phone > name, email > name", each(Effort {}, Effort { joint_tries: 0 }))
-    == ["0 name Bob"]
+  expect changed(input, titled, Effort { joint_tries: 0 }).size == 4
+  expect changed(input, titled, Effort { joint_group_size: 2 }).size == 4
+  expect changed(input, titled) == ["0 name Bob"]
+  expect changed(input, contacts, each(Effort {}, Effort { joint_tries: 0 })) == ["0 name Bob"]
 }
 
 test "joint appeals spend their tries on the dearest rows first" {
   cheap = List.filled_by(400, row => "p{row / 2} e{row / 2} n{row}")
   dear: List<Text> = ["p*9 e*9 Ann*5", "p*2 e*2 Bob*9", "p*2 e*2 Bob*9"]
-  expect changed(untitled(cheap + dear), contacts, Effort { joint_tries: 100 }).last()
+  expect changed(untitled(cheap + dear), titled, Effort { joint_tries: 100 }).last()
     == "400 name Bob"
 }
 
@@ -157,7 +152,7 @@ test "with overlapping dependencies, repairs are close to the cheapest" {
 
 test "the model finds the cheapest repair, and doesn't blank the middle of a chain" {
   rows: List<Text> = ["p1*2 e1*20 Ann*2", "p1*20 e2*20 Bob*1", "p2*20 e2*20 Cy*20"]
-  dependencies = declare("phone > name, email > name")
+  dependencies = declare(contacts)
   expect cheapest.cost_of(Case { input: sample("phone email name", rows), dependencies }, 99) == 3
 
   input = sample("zip town county", ["1*9 Ayr N*8", "1*9 Ayr S*7"])
@@ -226,7 +221,7 @@ test "three rows that two dependencies pull apart get the cheapest repair, whate
   set_time_limit(120s)
   var case = Case {
     input: sample("phone email name", ["p1 e1 Ann", "p1 e2 Bob", "p2 e2 Cy"]),
-    dependencies: declare("phone > name, email > name"),
+    dependencies: declare(contacts),
   }
 
   // Each of the seven cells that could help takes each of three weights.

@@ -1,10 +1,7 @@
 // Examples of filling. filling_model.tests tries it on random tables.
 
 import rowmend { Evidence, Fill, Filling, Gap, InvalidInput }
-import ./helpers/samples { declare, sample }
-
-const chain = "zip > town, town > county"
-const contacts = "phone > name, email > name"
+import ./helpers/samples { brief_changes, chain, contacts, declare, sample }
 
 fn fill_towns(rows: [Text], enough_rows: Size = 1) -> Filling {
   rowmend.fill_unknowns(sample("zip town county", rows), declare(chain), enough_rows)
@@ -128,8 +125,8 @@ test "proposals that agree are all filled" {
 test "a cell that a repair made unknown may be filled from one that it corrected" {
   rows: List<Text> = ["p1*2 e1*20 Ann*2", "p1*20 e2*20 Bob", "p2*20 e2*20 Cy*20"]
   mended = rowmend.repair(sample("phone email name", rows), declare(contacts))
-  expect mended.changes.map(change => "{change.before} {change.after else "?"}")
-    == ["Ann ?", "Bob Cy"]
+  expect brief_changes(mended) == ["0 name ?", "1 name Cy"]
+  expect mended.changes.map(change => change.before) == ["Ann", "Bob"]
   expect fill_lines(rowmend.fill_unknowns(mended.repaired, declare(contacts)))
     == [`1: row 0, name: unknown -> "Cy", since phone "p1" has name "Cy" in row 1`]
 }

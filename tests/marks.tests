@@ -1,14 +1,12 @@
 // Tables that are read from text with several marks for unknown, and written as text again.
 
 import random
-import rowmend { Cell, Dependency, Table }
+import rowmend { Cell, Table }
 import ./helpers/model { Case, column_of, random_case }
-import ./helpers/samples { declare, sample }
+import ./helpers/samples { brief_changes, chain, declare, sample }
 
 const columns: List<Text> = ["zip", "town", "county"]
 const usual_marks: List<Text> = ["", "N/A", "-"]
-
-fn chain() -> List<Dependency> { declare("zip > town, town > county") }
 
 // Cells are separated by spaces, and "_" stands for empty text.
 fn texts(lines: [Text]) -> List<List<Text>> {
@@ -21,9 +19,9 @@ fn read_towns(rows: [List<Text>], marks: [Text] = usual_marks) -> Table {
 
 test "a mark doesn't win a vote, and is filled" {
   rows = texts(["1 N/A N", "1 N/A N", "1 Ayr N"])
-  found = rowmend.repair(read_towns(rows), chain())
+  found = rowmend.repair(read_towns(rows), declare(chain))
   expect found.changes == []
-  filling = rowmend.fill_unknowns(found.repaired, chain())
+  filling = rowmend.fill_unknowns(found.repaired, declare(chain))
   expect filling.fills.map(fill => "{fill}") == [
     `row 0, town: unknown -> "Ayr", since zip "1" has town "Ayr" in row 2`,
     `row 1, town: unknown -> "Ayr", since zip "1" has town "Ayr" in row 2`,
@@ -35,8 +33,8 @@ test "a mark doesn't win a vote, and is filled" {
 test "a mark doesn't group rows, in whatever order the marks are named" {
   marks = each(usual_marks, ["-", "-", "N/A", ""])
   input = read_towns(texts(["- Ayr N", "- Ayr N", "- Rye S"]), marks)
-  expect rowmend.find_violations(input, chain()) == []
-  expect rowmend.fill_unknowns(input, chain()).gaps.map(gap => "{gap}")
+  expect rowmend.find_violations(input, declare(chain)) == []
+  expect rowmend.fill_unknowns(input, declare(chain)).gaps.map(gap => "{gap}")
     == List.filled_by(3, row => "row {row}, zip: still unknown, since nothing offers a value")
 }
 
@@ -44,13 +42,13 @@ test "a locked mark conflicts with nothing" {
   var input = read_towns(texts(["1 Ayr N", "1 N/A N"]))
   input.trust_column("zip", :locked)
   input.trust_column("town", :locked)
-  expect rowmend.repair(input, chain()).changes == []
+  expect rowmend.repair(input, declare(chain)).changes == []
 }
 
 test "only a cell's whole text is a mark, and case and spaces count" {
   town = each("n/a", "N/A ", "Ayr-on-Sea")
   input = read_towns([["1", town, "N"], ["1", "Ayr", "N"], ["1", "Ayr", "N"]])
-  found = rowmend.repair(input, chain())
+  found = rowmend.repair(input, declare(chain))
   expect found.changes.map(change => "{change}")
     == ["row 0, town: \"{town}\" -> \"Ayr\", since zip \"1\" has town \"Ayr\" in row 1 and 1 other"]
   expect found.cost() == 1
@@ -59,7 +57,7 @@ test "only a cell's whole text is a mark, and case and spaces count" {
 test "with no marks, empty text is a value" {
   rows = texts(["1 _ N", "1 _ N", "1 Ayr N"])
   input = each(Table.from_text(columns, rows), read_towns(rows, marks: []))
-  expect rowmend.repair(input, chain()).changes.map(change => "{change}")
+  expect rowmend.repair(input, declare(chain)).changes.map(change => "{change}")
     == [`row 2, town: "Ayr" -> "", since zip "1" has town "" in row 0 and 1 other`]
 }
 
@@ -78,7 +76,7 @@ test "a cell that a repair blanked is written with the chosen mark, or as empty 
   var input = read_towns(rows)
   input.rows[2][1].trust = :weight(5)
   input.rows[2][2].trust = :weight(5)
-  repaired = rowmend.repair(input, chain()).repaired
+  repaired = rowmend.repair(input, declare(chain)).repaired
   expect repaired.to_text(rows, usual_marks) == texts(["1 Ayr N", "1 Ayr N", "_ Rye S"])
   expect repaired.to_text(rows, usual_marks, blanked: "NULL")
     == texts(["1 Ayr N", "1 Ayr N", "NULL Rye S"])
@@ -86,9 +84,9 @@ test "a cell that a repair blanked is written with the chosen mark, or as empty 
 
 test "corrections and fills are written" {
   rows = texts(["1 Ayr N", "1 Ayr N", "1 Ayrr N", "1 - _"])
-  found = rowmend.repair(read_towns(rows), chain())
-  expect found.changes.map(change => "{change.before} {change.after else "?"}") == ["Ayrr Ayr"]
-  filling = rowmend.fill_unknowns(found.repaired, chain())
+  found = rowmend.repair(read_towns(rows), declare(chain))
+  expect brief_changes(found) == ["2 town Ayr"] and found.changes[0].before == "Ayrr"
+  filling = rowmend.fill_unknowns(found.repaired, declare(chain))
   expect filling.fills.map(fill => (fill.round, fill.row, fill.column))
     == [(1, 3, "town"), (2, 3, "county")]
   expect filling.filled.to_text(rows, usual_marks) == texts(List<Text>.filled(4, "1 Ayr N"))
@@ -98,8 +96,8 @@ test "a blank that is still unknown keeps its own mark, locked or not" {
   rows = texts(["1 Ayr N", "1 Ayr N", "1 Rye S", "1 N/A -", "_ - N/A"])
   var input = read_towns(rows)
   input.trust_row(3, :locked)
-  repaired = rowmend.repair(input, chain()).repaired
-  output = each(repaired, rowmend.fill_unknowns(repaired, chain()).filled)
+  repaired = rowmend.repair(input, declare(chain)).repaired
+  output = each(repaired, rowmend.fill_unknowns(repaired, declare(chain)).filled)
   expect output.to_text(rows, usual_marks, blanked: "NULL")
     == texts(["1 Ayr N", "1 Ayr N", "NULL Rye S", "1 N/A -", "_ - N/A"])
 }
@@ -115,7 +113,7 @@ test "known values are written exactly as they stand" {
 }
 
 test "a table with no rows gives no rows of text" {
-  expect rowmend.repair(read_towns([]), chain()).repaired.to_text([], usual_marks) == []
+  expect rowmend.repair(read_towns([]), declare(chain)).repaired.to_text([], usual_marks) == []
 }
 
 // Writes a table out as an export might, with any of the marks for each blank.

@@ -3,9 +3,9 @@
 import random
 import rowmend { Cell, Dependency, Effort, Table, Trust }
 import ./helpers/model { Case }
-import ./helpers/samples { declare, sample }
+import ./helpers/samples { chain, contacts, declare, sample }
 
-const triangle = "zip > town, town > county, zip > county"
+const triangle = "{chain}, zip > county"
 
 fn copies(count: Size, row: Str) -> List<Text> { List.filled(count, "{row}") }
 
@@ -74,7 +74,7 @@ test "one column isn't made to agree throughout, if a cheap cell can part its gr
   ann = copies(30, "p1*100 e1*100 Ann") + ["p3*100 e1*100 Ann", "p3*100 e3*100 Anne*2"]
   bob = copies(30, "p2*100 e2*100 Bob") + ["p1*100 e2 Ann"]
   input = sample("phone email name", ann + bob)
-  expect rowmend.repair(input, declare("phone > name, email > name")).cost() == 3
+  expect rowmend.repair(input, declare(contacts)).cost() == 3
 }
 
 fn Case.add_column(edit self, edit rng: random.Rng, name: Str, values: [Int]) {

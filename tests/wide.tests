@@ -3,7 +3,7 @@
 import random
 import rowmend { Cell, Dependency, Effort, Repair, Table }
 import ./helpers/model
-import ./helpers/samples { declare, sample }
+import ./helpers/samples { brief_changes, declare, sample }
 
 // Pairs of columns, each under its own code -> name. The last row has every name in capitals.
 fn parts(pairs: Size, code: Str) -> (Table, List<Dependency>) {
@@ -13,8 +13,7 @@ fn parts(pairs: Size, code: Str) -> (Table, List<Dependency>) {
 }
 
 fn expect_corrected_names(found: Repair, pairs: Size) {
-  expect found.changes.map(change => "{change.row} {change.column} {change.after else "?"}")
-    == List.filled_by(pairs, at => "20 name{at} bolt")
+  expect brief_changes(found) == List.filled_by(pairs, at => "20 name{at} bolt")
   expect found.cost() == pairs
 }
 

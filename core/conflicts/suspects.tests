@@ -1,4 +1,4 @@
-import ../../tests/helpers/samples { declare, sample }
+import ../../tests/helpers/samples { chain, contacts, declare, sample }
 import ../rules { rules_for }
 
 fn suspects_in(header: Str, rows: [Text], dependencies: Str) -> List<List<Size>> {
@@ -9,20 +9,13 @@ fn suspects_in(header: Str, rows: [Text], dependencies: Str) -> List<List<Size>>
 
 test "a row is a suspect only in the column where a chain gives it two locks" {
   rows: List<Text> = ["1! Ayr N!", "2! Ayr N!", "1! ?! S!", "3! Rye! S!"]
-  expect suspects_in(
-    "zip town county",
-    rows,
-    each("zip > town, town > county", "town > county, zip > town"),
-  ) == [[], [], [0, 2]]
+  expect suspects_in("zip town county", rows, each(chain, "town > county, zip > town"))
+    == [[], [], [0, 2]]
 }
 
 test "rows whose contradiction takes three to show are suspects" {
   rows: List<Text> = ["p! a Ann N!", "p! e! Ann N", "q e! Ann S!"]
-  expect suspects_in(
-    "phone email name county",
-    rows,
-    "phone > name, email > name, name > county",
-  )[3] == [0, 1, 2]
+  expect suspects_in("phone email name county", rows, "{contacts}, name > county")[3] == [0, 1, 2]
 }
 
 test "a rule comes after those that determine its key" {

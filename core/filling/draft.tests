@@ -1,9 +1,9 @@
-import ../../tests/helpers/samples { declare, sample }
+import ../../tests/helpers/samples { chain, declare, sample }
 import ../rules { rules_for }
 
 fn draft_of(rows: [Text]) -> Draft {
   input = sample("zip town county", rows)
-  Draft.new(input, rules_for(input, declare("zip > town, town > county")))
+  Draft.new(input, rules_for(input, declare(chain)))
 }
 
 fn Draft.offer_lines(self, row: Size, column: Size) -> List<Text> {

@@ -1,6 +1,4 @@
-import ../../tests/helpers/samples { sample_grid }
-
-const chain = "zip > town, town > county"
+import ../../tests/helpers/samples { chain, sample_grid }
 
 fn at(row: Size, column: Size) -> Place { Place { row, column } }
 

@@ -1,4 +1,4 @@
-import ../../tests/helpers/samples { sample_grid }
+import ../../tests/helpers/samples { chain, sample_grid }
 
 // Plans a row that comes after six others, which agree on two towns.
 fn plan_for(row: Str, dependencies: Str, max_tries: Size = 100) -> Plan {
@@ -6,8 +6,6 @@ fn plan_for(row: Str, dependencies: Str, max_tries: Size = 100) -> Plan {
   grid = sample_grid("zip town county", others + [row], dependencies)
   plan_row(grid, grid.families[0], vote.verdicts_for(grid), others.size, max_tries)
 }
-
-const chain = "zip > town, town > county"
 
 test "a row that follows the verdicts gives up nothing" {
   expect plan_for("1 Ayr N", chain) == Plan {}

@@ -1,8 +1,12 @@
-// A short way to write tables in tests.
+// Short ways to write tables, dependencies and changes in tests.
 
+import ../../core/repairing/changes { Repair }
 import ../../core/repairing/grid/grid { Grid }
 import ../../core/rules { rules_for }
 import ../../core/tables { Cell, Dependency, Table }
+
+pub const chain = "zip > town, town > county"
+pub const contacts = "phone > name, email > name"
 
 // Reads a header and rows whose cells are separated by spaces. "?" is unknown, "Ayr!" is locked and
 // "Ayr*5" has a weight of 5.
@@ -34,4 +38,9 @@ pub fn declare(text: Str) -> List<Dependency> {
 pub fn sample_grid(header: Str, rows: [Text], dependencies: Str) -> Grid {
   input = sample(header, rows)
   Grid.new(input, rules_for(input, declare(dependencies)))
+}
+
+// Spells each change as its row, its column and its new value, as in "1 town Ayr" or "2 zip ?".
+pub fn brief_changes(found: Repair) -> List<Text> {
+  found.changes.map(change => "{change.row} {change.column} {change.after else "?"}")
 }

@@ -1,4 +1,4 @@
-import ../../../tests/helpers/samples { sample_grid }
+import ../../../tests/helpers/samples { chain, sample_grid }
 
 test "a value is numbered by its first row" {
   grid = sample_grid("a b", ["x y", "y ?", "x y"], "a > b")
@@ -17,7 +17,7 @@ test "a group has the rows with its key that know the value" {
 
 test "a violation is connected to rows through any chain of groups" {
   rows: List<Text> = ["1 Ayr N", "1 Rye S", "2 Rye S", "2 Rye S", "3 Ely S", "3 Ely S"]
-  grid = sample_grid("zip town county", rows, "zip > town, town > county")
+  grid = sample_grid("zip town county", rows, chain)
 
   // The groups are those of the three zips, and then of Ayr, Rye and Ely.
   expect grid.connected_groups() == [true, true, false, true, true, false]
