@@ -2,9 +2,8 @@
 // the rows. The first argument, if there is one, is the number of rows.
 
 import random
-import rowmend { Cell, Dependency, Filling, Repair, Table, Violation }
-
-fn depends(to: Str, from: [Text]) -> Dependency { Dependency { from: copy from, to } }
+import rowmend { Cell, Dependency, Repair, Table, Violation }
+import ../tests/helpers/cases { depends }
 
 fn ring_of(columns: [Text]) -> List<Dependency> {
   List.filled_by(columns.size, at => depends(columns[(at + 1) % columns.size], [columns[at]]))
@@ -14,11 +13,19 @@ fn cell(value: Str, weight: u32 = 1) -> Cell { Cell { value, trust: :weight(weig
 
 fn locked(value: Str) -> Cell { Cell { value, trust: :locked } }
 
-fn timed(name: Str, input: Table, dependencies: [Dependency]) -> Repair {
+// Makes a call, and prints how long it took.
+fn timed<T, E>(name: Str, height: Size, call: fn() -> T fails E) -> T {
   start = Clock.monotonic()
-  (found, _) = rowmend.repair_around_conflicts(input, dependencies)
-  took = Clock.monotonic() - start
-  Console.print("{name}: {found.changes.size} changes that cost {found.cost()}, in {took}")
+  result = call()
+  Console.print("{name}: {height} rows in {Clock.monotonic() - start}")
+  result
+}
+
+// Returns a repair, which has to leave no violation.
+fn checked_repair(name: Str, input: Table, dependencies: [Dependency]) -> Repair {
+  (found, _) =
+    timed(name, input.rows.size, () => rowmend.repair_around_conflicts(input, dependencies))
+  Console.print("  {found.changes.size} changes that cost {found.cost()}")
   if not rowmend.find_violations(found.repaired, dependencies).is_empty() {
     panic("a violation is left")
   }
@@ -63,7 +70,7 @@ fn orders(height: Size) {
     }
   }
 
-  found = timed("orders", dirty, order_dependencies())
+  found = checked_repair("orders", dirty, order_dependencies())
   var replaced = 0, right = 0
   for change in found.changes {
     if change.after is none { continue }
@@ -83,7 +90,7 @@ fn outvoted_zips(height: Size) {
     [cell("{row / 5}", 100), cell("{row / 50}", 100), cell(if is_wrong { "S" } else { "N" })]
   })
 
-  found = timed("outvoted zips", Table { columns: ["zip", "town", "county"], rows }, [
+  found = checked_repair("outvoted zips", Table { columns: ["zip", "town", "county"], rows }, [
     depends("town", ["zip"]),
     depends("county", ["town"]),
     depends("county", ["zip"]),
@@ -98,14 +105,15 @@ fn outvoted_zips(height: Size) {
 fn one_group(height: Size) {
   rows = List<List<Cell>>.filled_by(height, row => [locked("1"), cell("t{row}"), cell("c{row}")])
   dependencies = [depends("town", ["zip"]), depends("county", ["zip"])]
-  found = timed("one group", Table { columns: ["zip", "town", "county"], rows }, dependencies)
+  found =
+    checked_repair("one group", Table { columns: ["zip", "town", "county"], rows }, dependencies)
   if found.cost() != 2 * (height - 1) { panic("one row should have been kept") }
 }
 
 // Each row contradicts the one before it by one dependency, and the one after it by the other.
 fn zigzag(height: Size) {
   rows = List<List<Cell>>.filled_by(height, row => [cell("{row / 2}"), cell("{(row + 1) / 2}")])
-  _ = timed("zigzag", Table { columns: ["a", "b"], rows }, [
+  _ = checked_repair("zigzag", Table { columns: ["a", "b"], rows }, [
     depends("b", ["a"]),
     depends("a", ["b"]),
   ])
@@ -129,7 +137,7 @@ fn relay(height: Size) {
   rows.push(List.filled(4, locked("wrong")))
 
   columns: List<Text> = ["a", "b", "c", "d"]
-  found = timed("relay", Table { columns, rows }, ring_of(columns))
+  found = checked_repair("relay", Table { columns, rows }, ring_of(columns))
   if found.changes.count(change => change.kind() is :corrected) != height {
     panic("every wrong cell should have been corrected")
   }
@@ -143,14 +151,11 @@ fn noise(name: Str, height: Size, width: Size) {
     columns.map(_ => cell("{rng.below(height / 10)}", u32(1 + rng.below(9))))
   })
 
-  _ = timed(name, Table { columns, rows }, ring_of(columns))
+  _ = checked_repair(name, Table { columns, rows }, ring_of(columns))
 }
 
-fn conflicts_in(name: Str, input: Table, dependencies: [Dependency]) -> List<Violation> {
-  start = Clock.monotonic()
-  (_, conflicts) = rowmend.repair_around_conflicts(input, dependencies)
-  Console.print("{name}: {conflicts.size} conflicts, in {Clock.monotonic() - start}")
-  conflicts
+fn chain_conflicts(input: Table) -> List<Violation> {
+  rowmend.repair_around_conflicts(input, [depends("town", ["zip"]), depends("county", ["town"])]).1
 }
 
 // Both ends of a chain are locked. A zip has twenty rows, and one zip in five has a wrong county.
@@ -163,11 +168,8 @@ fn locked_ends(height: Size) {
     ]
   })
 
-  conflicts = conflicts_in("locked ends", Table { columns: ["zip", "town", "county"], rows }, [
-    depends("town", ["zip"]),
-    depends("county", ["town"]),
-  ])
-
+  input = Table { columns: ["zip", "town", "county"], rows }
+  conflicts = timed("locked ends", height, () => chain_conflicts(input))
   if conflicts.size != height / 100 { panic("each wrong county should be a conflict") }
 }
 
@@ -179,11 +181,8 @@ fn one_conflict(height: Size) {
   })
 
   rows.push([locked("1"), cell("t"), locked("c0")])
-  conflicts = conflicts_in("one conflict", Table { columns: ["zip", "town", "county"], rows }, [
-    depends("town", ["zip"]),
-    depends("county", ["town"]),
-  ])
-
+  input = Table { columns: ["zip", "town", "county"], rows }
+  conflicts = timed("one conflict", height, () => chain_conflicts(input))
   if conflicts.map(conflict => "{conflict.key[0]} {conflict.dependency.to}")
       != ["0 town", "1 town", "1 county"] {
     panic("only the second zip should have a conflict through the chain")
@@ -201,17 +200,11 @@ fn many_keys(height: Size) {
   })
 
   dependencies = middles.flat_map(name => [depends(name, ["{name}a"]), depends(name, ["{name}b"])])
-  conflicts =
-    conflicts_in("many keys", Table { columns, rows }, dependencies + [depends("end", middles)])
+    + [depends("end", middles)]
+  input = Table { columns, rows }
+  (_, conflicts) =
+    timed("many keys", height, () => rowmend.repair_around_conflicts(input, dependencies))
   if conflicts.size != height / 2 { panic("each pair of rows should have one conflict") }
-}
-
-fn timed_fill(name: Str, input: Table, dependencies: [Dependency]) -> Filling {
-  start = Clock.monotonic()
-  found = rowmend.fill_unknowns(input, dependencies)
-  took = Clock.monotonic() - start
-  Console.print("{name}: {found.fills.size} fills and {found.gaps.size} gaps, in {took}")
-  found
 }
 
 // Orders in which one cell in fifty is blank. Nothing determines a zip, so a sixth of them stay so.
@@ -225,7 +218,7 @@ fn blank_orders(height: Size) {
     }
   }
 
-  found = timed_fill("blank orders", input, order_dependencies())
+  found = timed("blank orders", height, () => rowmend.fill_unknowns(input, order_dependencies()))
   if found.fills.size < 4 * found.gaps.size { panic("too few blanks were filled") }
   for fill in found.fills {
     column = clean.columns.find(fill.column) else panic("a fill names a column")
@@ -242,15 +235,11 @@ fn marked_orders(height: Size) {
     if rng.below(50) == 0 { marks[rng.below(marks.size)] } else { each.value else panic("known") }
   }))
 
-  start = Clock.monotonic()
-  input = Table.from_text(clean.columns, rows, marks: marks)
-  Console.print("marked orders: read in {Clock.monotonic() - start}")
-  found = timed("marked orders", input, order_dependencies())
+  input = timed("reading marks", height, () => Table.from_text(clean.columns, rows, marks: marks))
+  found = checked_repair("marked orders", input, order_dependencies())
   if not found.changes.is_empty() { panic("a blank isn't an error") }
 
-  middle = Clock.monotonic()
-  saved = found.repaired.to_text(rows, marks, blanked: "?")
-  Console.print("marked orders: written in {Clock.monotonic() - middle}")
+  saved = timed("writing marks", height, () => found.repaired.to_text(rows, marks, blanked: "?"))
   if saved != rows { panic("the text should come back as it was") }
 }
 
@@ -267,12 +256,12 @@ fn waiting_fills(height: Size) {
   })
 
   input = Table.from_text(["phone", "email", "name", "county"], rows + stuck, unknown: "")
-  found = timed_fill("waiting fills", input, [
+  dependencies = [
     depends("name", ["phone"]),
     depends("name", ["email"]),
     depends("county", ["name"]),
-  ])
-
+  ]
+  found = timed("waiting fills", input.rows.size, () => rowmend.fill_unknowns(input, dependencies))
   if found.fills.size != height - 1 or found.fills[height - 2].round != height - 1 {
     panic("each round should fill one name")
   }

@@ -3,12 +3,11 @@
 
 import random
 import rowmend { Cell, Dependency, Table, Trust }
-
-data Sales { input: Table, dependencies: List<Dependency> }
+import ../tests/helpers/cases { Case }
 
 // Each thing has an id and some names, which determine each other. Together the ids determine ten
 // figures. Every even row is wholly locked, and nothing is wrong.
-fn sales(height: Size, things: Size, names: Size, id_of: fn(Size, Size) -> Int) -> Sales {
+fn sales(height: Size, things: Size, names: Size, id_of: fn(Size, Size) -> Int) -> Case {
   ids = List.filled_by(things, thing => "id{thing}")
   var columns = List<Text>(), dependencies = List<Dependency>()
   for id in ids {
@@ -33,37 +32,37 @@ fn sales(height: Size, things: Size, names: Size, id_of: fn(Size, Size) -> Int) 
     )
   })
 
-  Sales { input: Table { columns, rows }, dependencies }
+  Case { input: Table { columns, rows }, dependencies }
 }
 
-fn Sales.with_extra_lock(take self) -> Sales {
-  @input.rows[1][@input.columns.size - 1].trust = :locked
-  self
+fn with_extra_lock(take case: Case) -> Case {
+  case.input.rows[1][case.input.columns.size - 1].trust = :locked
+  case
 }
 
-fn Sales.with_blanks(take self, edit rng: random.Rng) -> Sales {
-  for edit cells in @input.rows {
+fn with_blanks(take case: Case, edit rng: random.Rng) -> Case {
+  for edit cells in case.input.rows {
     for edit cell in cells {
       if rng.below(100) == 0 { cell.value = none }
     }
   }
 
-  self
+  case
 }
 
 // Adds a locked copy of row 0, whose first id is unknown and whose last figure is wrong.
-fn Sales.with_conflict(take self) -> Sales {
-  var cells = copy @input.rows[0]
+fn with_conflict(take case: Case) -> Case {
+  var cells = copy case.input.rows[0]
   cells[0].value = none
   cells[cells.size - 1].value = "999"
-  @input.rows.push(cells)
-  self
+  case.input.rows.push(cells)
+  case
 }
 
 // Returns the time of a repair, which has to change nothing and report just these conflicts.
-fn Sales.time(self, expected: [Text] = []) -> Duration {
+fn time_of(case: Case, expected: [Text] = []) -> Duration {
   start = Clock.monotonic()
-  (found, conflicts) = rowmend.repair_around_conflicts(@input, @dependencies)
+  (found, conflicts) = rowmend.repair_around_conflicts(case.input, case.dependencies)
   took = Clock.monotonic() - start
   if not found.changes.is_empty() { panic("nothing should change") }
   if conflicts.map(each => "{each}") != expected { panic("the conflicts are {conflicts}") }
@@ -71,9 +70,9 @@ fn Sales.time(self, expected: [Text] = []) -> Duration {
 }
 
 // Other scripts run at the same time, so a slow pair of runs is tried again.
-fn compare(name: Str, plain: Sales, other: Sales, conflicts: [Text] = []) {
+fn compare(name: Str, plain: Case, other: Case, conflicts: [Text] = []) {
   for _ in 0..3 {
-    (usual, took) = (plain.time(), other.time(conflicts))
+    (usual, took) = (time_of(plain), time_of(other, conflicts))
     Console.print("{name}: {took}, where the plain table takes {usual}")
     if took <= usual * 3 { return }
   }
@@ -84,9 +83,9 @@ fn compare(name: Str, plain: Sales, other: Sales, conflicts: [Text] = []) {
 fn four_things(height: Size) {
   var rng = random.new(1)
   plain = sales(height, things: 4, names: 2, id_of: (row, thing) => row / 30.pow(thing) % 30)
-  compare("one more lock", plain, plain.with_extra_lock())
-  compare("blanks", plain, plain.with_blanks(edit rng))
-  compare("a conflict", plain, plain.with_extra_lock().with_conflict(), [
+  compare("one more lock", plain, with_extra_lock(plain))
+  compare("blanks", plain, with_blanks(plain, edit rng))
+  compare("a conflict", plain, with_conflict(with_extra_lock(plain)), [
     `id0 name0 "0" with id1 "0" with id2 "0" with id3 "0" has figure9 `
       + "\"0\" in row 0 but \"999\" in row {height}",
   ])
@@ -108,7 +107,7 @@ fn drawn_tables(height: Size) {
       }
     }
 
-    compare("{things} things with {names} names", plain, other.with_blanks(edit rng))
+    compare("{things} things with {names} names", plain, with_blanks(other, edit rng))
   }
 }
 

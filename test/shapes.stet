@@ -4,6 +4,7 @@
 
 import random
 import rowmend { Cell, Dependency, Effort, Table, Trust }
+import ../tests/helpers/cases { depends, random_effort }
 
 fn random_dependencies(edit rng: random.Rng, columns: [Text]) -> List<Dependency> {
   List.filled_by(1 + rng.below(2 * columns.size), _ => Dependency {
@@ -44,17 +45,15 @@ fn random_table(edit rng: random.Rng) -> Table {
   Table { columns, rows }
 }
 
-// Small limits stop the search at every stage, and it has to leave a sound repair at each.
-fn random_effort(edit rng: random.Rng) -> Effort {
-  if rng.below(3) == 0 { return Effort {} }
-  Effort {
-    tries_per_row: rng.below(12),
-    rounds: rng.below(20),
-    rivals_per_group: rng.below(4),
-    appeal_tries_per_row: rng.below(200),
-    joint_tries: rng.below(5_000),
-    joint_group_size: rng.below(50),
-  }
+// Low limits stop the search at every stage, and it has to leave a sound repair at each. These
+// tables are larger than those that `small_limits` is for.
+const low_limits = Effort {
+  tries_per_row: 12,
+  rounds: 20,
+  rivals_per_group: 4,
+  appeal_tries_per_row: 200,
+  joint_tries: 5_000,
+  joint_group_size: 50,
 }
 
 fn changes_in(input: Table, dependencies: [Dependency], effort: Effort) -> Size {
@@ -83,7 +82,8 @@ fn random_tables(count: Size) {
     var rng = random.new(u64(seed))
     input = random_table(edit rng)
     dependencies = random_dependencies(edit rng, input.columns)
-    changes += changes_in(input, dependencies, random_effort(edit rng))
+    effort = if rng.below(3) == 0 { Effort {} } else { random_effort(edit rng, low_limits) }
+    changes += changes_in(input, dependencies, effort)
     fills += fills_in(input, dependencies)
   }
 
@@ -123,8 +123,6 @@ fn tiny_tables(dependencies: [Dependency]) {
   declared = dependencies.map(each => "{each}").join("; ")
   Console.print("every tiny table under {declared}: {changes} changes, {fills} fills")
 }
-
-fn depends(to: Str, from: [Text]) -> Dependency { Dependency { from: copy from, to } }
 
 fn main() {
   random_tables(match Env.args() {

@@ -3,7 +3,8 @@
 
 import random
 import rowmend { Cell, Dependency, Effort, LockedConflicts, Side, Table, Trust, Violation }
-import ./helpers/model { Case, locked_value }
+import ./helpers/cases { Case }
+import ./helpers/model { locked_value }
 import ./helpers/samples { brief_changes, chain, contacts, declare, sample }
 
 test "conflicts among locked cells are reported" {

@@ -2,8 +2,9 @@
 
 import random
 import rowmend { Dependency, Effort, Table }
+import ./helpers/cases { Case }
 import ./helpers/cheapest
-import ./helpers/model { Case }
+import ./helpers/model
 import ./helpers/samples { brief_changes, chain, contacts, declare, sample }
 
 fn changed(input: Table, dependencies: Str, effort: Effort = Effort {}) -> List<Text> {

@@ -3,7 +3,8 @@
 
 import random
 import rowmend { Cell, Dependency, Evidence, Fill, Gap, Table, Trust }
-import ./helpers/model { Case, Clash, cell_at, clashes, column_of }
+import ./helpers/cases { Case }
+import ./helpers/model { Clash, cell_at, clashes, column_of }
 
 // What one dependency offers a cell: an entry for each value.
 fn offers_by(dependency: Dependency, input: Table, row: Size) -> List<Evidence> {

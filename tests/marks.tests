@@ -2,7 +2,8 @@
 
 import random
 import rowmend { Cell, Table }
-import ./helpers/model { Case, column_of, random_case }
+import ./helpers/cases { Case }
+import ./helpers/model { column_of, random_case }
 import ./helpers/samples { brief_changes, chain, declare, sample }
 
 const columns: List<Text> = ["zip", "town", "county"]

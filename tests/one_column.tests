@@ -2,7 +2,8 @@
 
 import random
 import rowmend { Cell, Dependency, Effort, Table, Trust }
-import ./helpers/model { Case }
+import ./helpers/cases { Case, random_effort, small_limits }
+import ./helpers/model
 import ./helpers/samples { chain, contacts, declare, sample }
 
 const triangle = "{chain}, zip > county"
@@ -172,7 +173,7 @@ test "no repair costs more than correcting one column that determines no other" 
     for row, count in counts { rows.grow_by(count, case.input.rows[row]) }
     rng.shuffle(edit rows)
     rng.shuffle(edit case.dependencies)
-    effort = if seed % 2 == 0 { Effort {} } else { model.small_effort(edit rng) }
+    effort = if seed % 2 == 0 { Effort {} } else { random_effort(edit rng, small_limits) }
     found = rowmend.repair(Table { columns: case.input.columns, rows }, case.dependencies, effort)
     if found.cost() > bound { dear.push(seed) }
   }

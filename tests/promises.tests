@@ -1,7 +1,8 @@
 // Holds repairs of random tables to NOTES.md's rules on what a repair returns.
 
 import rowmend { Change, Dependency, Effort, LockedConflicts, Table, Violation }
-import ./helpers/model { Case, Clash, cell_at, clashes, column_of }
+import ./helpers/cases { Case }
+import ./helpers/model { Clash, cell_at, clashes, column_of }
 
 fn pairs_in(violations: [Violation]) -> Set<Clash> {
   var pairs = Set<Clash>()

@@ -2,7 +2,8 @@
 
 import random
 import rowmend { Change, Dependency, Table, Trust }
-import ./helpers/model { Case, cell_at, clashes, column_of }
+import ./helpers/cases { Case }
+import ./helpers/model { cell_at, clashes, column_of }
 
 // The trust of the rows that agree with this one under a dependency, and how many rows have each.
 fn side_of(input: Table, dependency: Dependency, row: Size) -> Map<List<Trust>, Int> {

@@ -2,6 +2,7 @@
 
 import random
 import rowmend { Cell, Dependency, Effort, Repair, Table }
+import ./helpers/cases { random_effort, small_limits }
 import ./helpers/model
 import ./helpers/samples { brief_changes, declare, sample }
 
@@ -72,7 +73,7 @@ test "sets of dependencies that share no column are repaired as well together as
     (input, sets) = side_by_side(edit rng)
 
     // Small limits show any that the sets have to share.
-    effort = if seed % 2 == 0 { Effort {} } else { model.small_effort(edit rng) }
+    effort = if seed % 2 == 0 { Effort {} } else { random_effort(edit rng, small_limits) }
     apart = sets.map(each => cost_and_unknowns(input, each, effort))
     together = cost_and_unknowns(input, interleaved(edit rng, sets), effort)
     if together > (apart.sum(each => each.0), apart.sum(each => each.1)) { worse.push(seed) }

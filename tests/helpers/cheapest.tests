@@ -2,7 +2,8 @@
 // Nothing here calls the package's code.
 
 import rowmend { Repair }
-import ./model { Case, column_of }
+import ./cases { Case }
+import ./model { column_of }
 
 data Spot { row: Size, column: Size }
 

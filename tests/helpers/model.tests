@@ -2,7 +2,8 @@
 // here calls the package's code.
 
 import random
-import rowmend { Cell, Dependency, Effort, Table, Trust }
+import rowmend { Cell, Dependency, Table, Trust }
+import ./cases { Case }
 
 pub fn column_of(input: Table, name: Str) -> Size {
   input.columns.find_where(column => column == name) else panic("the column exists")
@@ -99,8 +100,6 @@ pub fn connected_rows(input: Table, dependencies: [Dependency]) -> Set<Size> {
   found
 }
 
-pub data Case { input: Table, dependencies: List<Dependency> }
-
 // Makes a small, crowded table. Its dependencies may form chains and cycles, repeat, have several
 // `from` columns or none, or name their own `to` column.
 pub fn random_case(seed: u64, max_rows: Size, max_columns: Size) -> Case {
@@ -130,16 +129,4 @@ pub fn random_case(seed: u64, max_rows: Size, max_columns: Size) -> Case {
   })
 
   Case { input: Table { columns, rows }, dependencies }
-}
-
-// Limits that can stop the search at any stage, even on a small table.
-pub fn small_effort(edit rng: random.Rng) -> Effort {
-  Effort {
-    tries_per_row: rng.below(12),
-    rounds: rng.below(4),
-    rivals_per_group: rng.below(4),
-    appeal_tries_per_row: rng.below(100),
-    joint_tries: rng.below(200),
-    joint_group_size: rng.below(8),
-  }
 }
