@@ -2,7 +2,7 @@
 // model works out pair by pair.
 
 import random
-import rowmend { Cell, Dependency, Effort, LockedConflicts, Side, Table, Trust, Violation }
+import rowmend { Cell, Dependency, Effort, LockedConflicts, Table, Trust, Violation }
 import ./helpers/cases { Case }
 import ./helpers/model { locked_value }
 import ./helpers/samples { brief_changes, chain, contacts, declare, sample }

@@ -23,7 +23,7 @@ import ../violations { Violation, has_all_breakers }
 import ./chains {
   any_opposes, catches_all, follows_from, is_caught, rules_between_pairs, rules_from_keys,
 }
-import ./closure { are_rules_of, declared, leads_on, more_leads_there }
+import ./closure { are_rules_of, declared, more_leads_there }
 import ./keys { is_subset, keys_by_column }
 import ./locks { is_known_lock }
 import ./repeats { has_new_pair }

@@ -9,7 +9,7 @@ import graph
 import ../promises { Columns, locked_value, locks_differ, share_lock, shared_locks }
 import ../rules { Rule }
 import ../tables { Table }
-import ./closure { are_rules_of, is_closed_under, is_within, leads_to, stays_within }
+import ./closure { are_rules_of, is_closed_under, leads_to, stays_within }
 import ./locks { is_known_lock }
 
 // The labels of one column, in the order of the rows that have locks. It has none if it's in no

@@ -23,7 +23,7 @@ import ../promises {
 import ../rules { Rule }
 import ../tables { Dependency, Table }
 import ./agenda { Agenda }
-import ./draft { Draft, spares }
+import ./draft { Draft }
 import ./results { Fill, Filling, Gap, GapReason }
 
 // A value for a cell. The evidence has the value.

@@ -28,7 +28,7 @@ import ./grid/families { Family }
 import ./grid/grid { Grid }
 import ./grounds { evidence_from, grounds_justify, text_of }
 import ./plans { Plan }
-import ./soundness { agrees_with_all, are_sound_verdicts, gives_way, is_sound_plan }
+import ./soundness { are_sound_verdicts, gives_way, is_sound_plan }
 import ./vote { Verdict }
 
 pub fn repair(input: Table, rules: [Rule], effort: Effort) -> Repair {
