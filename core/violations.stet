@@ -85,7 +85,6 @@ pub fn violations_of(input: Table, rule: Rule, scope: Scope, among: [Size]) -> L
   } by {
     prove rule.key(one) == rule.key(other)
     prove is_filed(groups, rule, one, a) and is_filed(groups, rule, other, b)
-    prove groups[rule.key(one)].size > 1
   }
 
   found

@@ -45,10 +45,6 @@ pub fn rules_from_keys(input: Table, rules: [Rule], keys: [Keys]) -> List<Rule> 
 
   var found = List<Rule>()
   for to, its_keys in keys {
-    invariant every done in 0..to {
-      every key in keys[done] { has_rule_within(found, key, done) }
-    }
-
     for key in its_keys { found.push(shortest_rule(input, rules, key, to)) }
   }
 

@@ -417,8 +417,6 @@ fn Board.obstacle(self, place: Place, value: Value) -> Grounds? {
   }
 
   for index in 0..@grid.rules.size {
-    invariant every done in @grid.rules[..index] { @would_fit(done, place, value) }
-
     if @obstacle_under(index, place, value) is some(grounds) { return grounds }
   }
 

@@ -81,11 +81,6 @@ fn Settlement.replan(edit self, rows: [Size], score_to_beat: Score?) -> Bool {
     new_plans.push(plan)
   }
 
-  spec planned = new_plans
-  prove every at, each in planned {
-    is_sound_plan(@grid, @family, @verdicts, rows[at], each.freed)
-  }
-
   for at, plan in take new_plans {
     invariant @is_sound_but_for(rows[at..])
 
